@@ -1,0 +1,53 @@
+// The roadmap command. Only this module reads and writes, and the others work on plain values.
+import cli
+import io
+import system
+import ./listing
+import ./reader
+import ./score { Refusal }
+
+// Draws a song's repeats, endings and jumps as a road map for singers.
+data Options {
+  list: cli.File?,  // the song's sections and marks (standard input if left out)
+  out: cli.File?,   // save to this file, and print nothing
+}
+
+Options is cli.Cli { list as "LIST", out as "-o --out FILE" }
+
+const refused: u8 = 1
+const could_not_read: u8 = 2
+const could_not_write: u8 = 3
+
+fn make(list: [u8]) -> Text {
+  text = list.utf8() else fail Refusal { line: none, reason: "the list isn't saved as UTF-8 text" }
+  listing.write(reader.read(text))
+}
+
+fn would_overwrite_list(options: Options) -> Bool {
+  options.list is some(list)
+    and options.out is some(out)
+    and io.is_same_file(list.path(), out.path())
+}
+
+fn report(exit_code: u8, message: Str) -> u8 {
+  io.report(exit_code, "roadmap: {system.unquoted_line(message)}")
+}
+
+fn main() -> u8 {
+  options = cli.read<Options>("roadmap") catch e { return cli.report(e) }
+  list = io.reader_or_stdin(options.list?.path()).read_all() catch e {
+    return report(could_not_read, "{e}")
+  }
+
+  is_same_file = would_overwrite_list(options) catch e { return report(could_not_write, "{e}") }
+  if is_same_file {
+    return cli.report(cli.invalid("roadmap", "--out would overwrite the list"))
+  }
+
+  output = make(list) catch refusal { return report(refused, refusal.message()) }
+  io.save_or_print(options.out?.path(), add => add(output)) catch e {
+    return report(could_not_write, "{e}")
+  }
+
+  0
+}

@@ -1,0 +1,78 @@
+// Reads the secretary's list, which has one section, mark or setting on each line.
+import unicode
+import ./score { Count, Line, Refusal, Score, Section }
+
+pub fn read(list: Str) -> Score {
+  var reader = Reader {}
+  for index, typed in list.trim_prefix("\u{feff}").lines() {
+    text = unicode.words(typed).join(" ")
+    if text.is_empty() or text.starts_with("#") { continue }
+    reader.add_line(Line { number: index + 1, text })
+  }
+
+  if reader.score.sections.is_empty() {
+    fail Refusal { line: none, reason: "the list has no sections" }
+  }
+
+  reader.score
+}
+
+type Reader { score: Score = Score {}, name_keys: Set<Text> = Set() }
+
+fn Reader.add_line(edit self, line: Line) {
+  (heading, rest) = line.text.cut(':')
+  value = (rest else "").trim()
+  match heading.lower_ascii().words().list() {
+    ["title"] => @set_title(line, value)
+    ["section"] => @add_section(line, value)
+    else => fail line.refusal("this isn't a section, a mark or a setting that I know")
+  }
+}
+
+fn Reader.set_title(edit self, line: Line, title: Str) {
+  if @score.title is not none { fail line.refusal("the song already has a title") }
+  if title.is_empty() { fail line.refusal("the title is missing") }
+  @score.title = title
+}
+
+fn Reader.add_section(edit self, line: Line, value: Str) {
+  section = parse_section(value)
+    else fail line.refusal("write a section like \"section: Verse, 8 bars, page 2\"")
+  if section.last_page < section.first_page { fail line.refusal("its pages run backward") }
+  if @score.sections.last() is some(before) and section.first_page < before.last_page {
+    fail line.refusal("it can't start before page {before.last_page}, where {before.name} ends")
+  }
+
+  if not @name_keys.add(unicode.name_key(section.name)) {
+    fail line.refusal("another section has this name")
+  }
+
+  @score.sections.push(section)
+}
+
+// Reads "Verse, 8 bars, page 2" or "Verse, 8 bars, pages 2-3".
+fn parse_section(text: Str) -> Section? {
+  [name, bars, pages] = fields(text) else return none
+  if name.is_empty() { return none }
+  (first_page, last_page) = try parse_pages(pages)
+  Section { name, bars: try parse_bars(bars), first_page, last_page }
+}
+
+fn parse_bars(text: Str) -> Count? {
+  match text.lower_ascii().words().list() {
+    [number, "bar" | "bars"] => parse_count(number)
+    else => none
+  }
+}
+
+fn parse_pages(text: Str) -> (Count, Count)? {
+  match text.lower_ascii().replace("–", "-").replace("-", " - ").words().list() {
+    ["page" | "pages", only] => (try parse_count(only), try parse_count(only))
+    ["page" | "pages", first, "-", last] => (try parse_count(first), try parse_count(last))
+    else => none
+  }
+}
+
+fn parse_count(text: Str) -> Count? { Count.of(try text.parse_digits(10)) }
+
+fn fields(text: Str) -> List<Str> { text.split(',').map(field => field.trim()) }

@@ -1,0 +1,56 @@
+fn refusal(list: Str) -> Text {
+  _ = read(list) catch e { return e.message() }
+  "accepted"
+}
+
+// The reason alone, for a list whose last line is at fault.
+fn reason(list: Str) -> Text {
+  _ = read(list) catch e {
+    expect e.line?.number == list.lines().size
+    return e.reason
+  }
+
+  "accepted"
+}
+
+test "reads a title and sections, however they're spaced and capitalized" {
+  song = read(
+    "\u{feff}# A note\r\nTitle:  Ave: Maria \r\n\r\n\tSECTION :Intro,1 Bar,page 1\r\n"
+      + "section: Verse\u{a0}1, 8 bars, pages 1 – 2"
+  )
+  expect song.title == "Ave: Maria"
+  expect song.sections == [
+    Section { name: "Intro", bars: 1, first_page: 1, last_page: 1 },
+    Section { name: "Verse 1", bars: 8, first_page: 1, last_page: 2 },
+  ]
+}
+
+test "a refusal quotes its line" {
+  expect refusal("\n  chorus")
+    == "line 2, \"chorus\": this isn't a section, a mark or a setting that I know"
+  expect refusal("title: Silence") == "the list has no sections"
+}
+
+test "a section needs a name, bars and a page" {
+  value = each(
+    "A, 8 bars",
+    ", 8 bars, page 1",
+    "A, 0 bars, page 1",
+    "A, -1 bars, page 1",
+    "A, 99999999999999999999 bars, page 1",
+    "A, 8 bars, page 0",
+    "A, 8 bars, pages 1-",
+    "A, page 1, 8 bars",
+  )
+  expect reason("section: {value}") == "write a section like \"section: Verse, 8 bars, page 2\""
+}
+
+test "pages go forward, and names and titles aren't given twice" {
+  first = "title: Song\nsection: Été, 8 bars, pages 2-3\n"
+  expect reason(first + "section: B, 8 bars, pages 4-3") == "its pages run backward"
+  expect reason(first + "section: B, 8 bars, page 2")
+    == "it can't start before page 3, where Été ends"
+  expect reason(first + "section: ÉTÉ, 8 bars, page 3") == "another section has this name"
+  expect reason(first + "title: Other") == "the song already has a title"
+  expect reason("title:") == "the title is missing"
+}

@@ -1,0 +1,24 @@
+// A song as the secretary lists it, in the order that it's printed in.
+
+pub type Count = Int where it >= 1
+
+// A line of the secretary's list, which is kept so that a refusal can name it.
+pub data Line { number: Int, text: Text }
+
+// Why a list can't be mapped. It has no line if the fault is in the list as a whole.
+pub data Refusal { line: Line?, reason: Text }
+
+pub fn Line.refusal(self, reason: Str) -> Refusal { Refusal { line: self, reason } }
+
+pub fn Refusal.message(self) -> Text {
+  line = @line else return @reason
+  "line {line.number}, \"{line.text}\": {@reason}"
+}
+
+pub data Section { name: Text, bars: Count, first_page: Count, last_page: Count }
+
+pub fn Section.pages(self) -> Text {
+  if @first_page == @last_page { "p. {@first_page}" } else { "pp. {@first_page}–{@last_page}" }
+}
+
+pub data Score { title: Text? = none, sections: List<Section> = [] }
