@@ -1,11 +1,13 @@
 // The sung order as plain text, for checking against the score.
 import printf
 import unicode
-import ./score { Score }
+import ./score { Item, Score }
 
-pub fn write(song: Score) -> Text {
+pub fn write(song: Score, trail: [Item]) -> Text {
   var rows = List<List<Text>>()
-  for section in song.sections {
+  for item in trail {
+    :section(index) = item.symbol else continue
+    section = song.sections[index]
     rows.push([safe(section.name), section.bars.with_noun("bar"), section.pages()])
   }
 

@@ -5,6 +5,7 @@ import system
 import ./listing
 import ./reader
 import ./score { Refusal }
+import ./walk
 
 // Draws a song's repeats, endings and jumps as a road map for singers.
 data Options {
@@ -20,7 +21,8 @@ const could_not_write: u8 = 3
 
 fn make(list: [u8]) -> Text {
   text = list.utf8() else fail Refusal { line: none, reason: "the list isn't saved as UTF-8 text" }
-  listing.write(reader.read(text))
+  song = reader.read(text)
+  listing.write(song, walk.follow(song.items))
 }
 
 fn would_overwrite_list(options: Options) -> Bool {

@@ -1,6 +1,6 @@
 // Reads the secretary's list, which has one section, mark or setting on each line.
 import unicode
-import ./score { Count, Line, Refusal, Score, Section }
+import ./score { Count, Item, Line, Refusal, Score, Section, Symbol, Times, max_times }
 
 pub fn read(list: Str) -> Score {
   var reader = Reader {}
@@ -20,6 +20,11 @@ pub fn read(list: Str) -> Score {
 type Reader { score: Score = Score {}, name_keys: Set<Text> = Set() }
 
 fn Reader.add_line(edit self, line: Line) {
+  if parse_mark(line) is some(symbol) {
+    @score.items.push(Item { symbol, line })
+    return
+  }
+
   (heading, rest) = line.text.cut(':')
   value = (rest else "").trim()
   match heading.lower_ascii().words().list() {
@@ -47,7 +52,42 @@ fn Reader.add_section(edit self, line: Line, value: Str) {
     fail line.refusal("another section has this name")
   }
 
+  @score.items.push(Item { symbol: :section(@score.sections.size), line })
   @score.sections.push(section)
+}
+
+// Returns none if the line isn't a mark.
+fn parse_mark(line: Line) -> Symbol? {
+  plain = line.text.lower_ascii().replace(".", "").replace("||", "|")
+  if plain.strip_prefix("ending ") is some(numbers) {
+    return :ending(parse_ending_numbers(line, numbers))
+  }
+
+  match plain.words().list() {
+    ["|:"] => :repeat_start
+    [":|"] => :repeat_end(none)
+    [":|", times, "times"] => :repeat_end(parse_times(line, times))
+    else => none
+  }
+}
+
+// Reads "1", "1, 3" or "1-3".
+fn parse_ending_numbers(line: Line, text: Str) -> List<Times> {
+  var numbers = List<Times>()
+  for field in fields(text.replace("–", "-")) {
+    (from, to) = field.cut('-')
+    first = parse_times(line, from.trim())
+    last = parse_times(line, (to else from).trim())
+    if last < first { fail line.refusal("its numbers run backward") }
+    for number in first..=last { numbers.push(number) }
+  }
+
+  numbers
+}
+
+fn parse_times(line: Line, text: Str) -> Times {
+  if parse_count(text) is some(count) and Times.of(count) is some(times) { return times }
+  fail line.refusal("\"{text}\" isn't a number from 1 to {max_times}")
 }
 
 // Reads "Verse, 8 bars, page 2" or "Verse, 8 bars, pages 2-3".

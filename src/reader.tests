@@ -54,3 +54,19 @@ test "pages go forward, and names and titles aren't given twice" {
   expect reason(first + "title: Other") == "the song already has a title"
   expect reason("title:") == "the title is missing"
 }
+
+fn mark(text: Str) -> Symbol { read("{text}\nsection: A, 1 bar, page 1").items[0].symbol }
+
+test "reads repeat marks and endings" {
+  expect mark(each("|:", "||:")) == :repeat_start
+  expect mark(":|") == :repeat_end(none)
+  expect mark(":|| 999 Times") == :repeat_end(999)
+  expect mark("Ending 1., 3-5") == :ending([1, 3, 4, 5])
+}
+
+test "a repeat's numbers are checked" {
+  expect reason(":| 1000 times") == "\"1000\" isn't a number from 1 to 999"
+  expect reason("ending 0") == "\"0\" isn't a number from 1 to 999"
+  expect reason("ending 1,") == "\"\" isn't a number from 1 to 999"
+  expect reason("ending 3-1") == "its numbers run backward"
+}

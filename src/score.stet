@@ -2,6 +2,10 @@
 
 pub type Count = Int where it >= 1
 
+// Every time round is drawn, so a repeat needs a limit. See NOTES.md.
+pub const max_times = 999
+pub type Times = Int where 1 <= it <= max_times
+
 // A line of the secretary's list, which is kept so that a refusal can name it.
 pub data Line { number: Int, text: Text }
 
@@ -21,4 +25,16 @@ pub fn Section.pages(self) -> Text {
   if @first_page == @last_page { "p. {@first_page}" } else { "pp. {@first_page}–{@last_page}" }
 }
 
-pub data Score { title: Text? = none, sections: List<Section> = [] }
+pub type Symbol =
+  | section(Size)  // its place in the score's sections
+  | repeat_start
+  | repeat_end(Times?)
+  | ending(List<Times>)
+
+pub data Item { symbol: Symbol, line: Line }
+
+pub data Score {
+  title: Text? = none,
+  sections: List<Section> = [],
+  items: List<Item> = [],  // the sections and the marks between them
+}

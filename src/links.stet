@@ -1,0 +1,139 @@
+// Matches up a score's marks, so that each jump knows where it lands. Every position in this
+// module is a place in the score's items.
+import ./score { Item, Symbol, Times }
+
+pub data Repeat {
+  start: Size,
+  end: Size,  // its ":|", or the mark of its last ending
+  times: Times,
+  endings: List<Size>,  // the ending for each time round, if it has endings
+}
+
+pub data Links {
+  repeats: List<Repeat> = [],
+  repeat_of: Map<Size, Size> = Map(),  // for each repeat's first ending and the marks that go back
+  targets: Map<Size, Size> = Map(),    // for each mark that jumps to one place
+}
+
+pub fn link(items: [Item]) -> Links {
+  check_placement(items)
+  var linker = Linker { items }, at = 0
+  while at < items.size {
+    match items[at].symbol {
+      :repeat_start => linker.open_repeat(at)
+      :repeat_end(times) => linker.add_repeat(at, times else 2, [], [at])
+      :ending(_) => at = linker.add_endings(at)
+      :section(_) => {}
+    }
+
+    at += 1
+  }
+
+  if linker.open is some(start) {
+    fail items[start].line.refusal("no \":|\" closes this repeat")
+  }
+
+  linker.links
+}
+
+// Whether a mark belongs to the start of the next section or to the end of the one before.
+type Placement = before_section | after_section | is_section
+
+table placement(symbol: Symbol) -> Placement {
+  :repeat_start or :ending(_) => :before_section
+  :repeat_end(_)              => :after_section
+  :section(_)                 => :is_section
+}
+
+fn check_placement(items: [Item]) {
+  for at, item in items {
+    match placement(item.symbol) {
+      :before_section
+          if at + 1 == items.size or placement(items[at + 1].symbol) == :after_section => {
+        fail item.line.refusal("a section has to come after this mark")
+      }
+      :after_section if at == 0 => fail item.line.refusal("a section has to come before this mark")
+      else => {}
+    }
+  }
+}
+
+type Linker { items: [Item], links: Links = Links {}, open: Size? = none }
+
+fn Linker.open_repeat(edit self, at: Size) {
+  if @open is some(start) {
+    fail @items[at].line.refusal("the repeat on line {@items[start].line.number} is still open")
+  }
+
+  @open = at
+}
+
+// `closers` are the marks that send the choir round again.
+fn Linker.add_repeat(edit self, end: Size, times: Times, endings: [Size], closers: [Size]) {
+  var start = end
+  for closer in closers {
+    target = @target_of_closer(closer, times)
+    @links.targets[closer] = target
+    @links.repeat_of[closer] = @links.repeats.size
+    start = min(start, target)
+  }
+
+  @links.repeats.push(Repeat { start, end, times, endings })
+  @open = none
+}
+
+fn Linker.target_of_closer(self, at: Size, times: Times) -> Size {
+  item = @items[at]
+  if item.symbol is :repeat_end(some(stated)) and stated != times {
+    fail item.line.refusal("the endings go up to {times}")
+  }
+
+  if @open is some(start) { return start }
+
+  // By custom, a repeat from the top of the song needs no opening mark.
+  if @links.repeats.is_empty() { return 0 }
+  fail item.line.refusal("no \"|:\" opens this repeat")
+}
+
+// Links the run of endings that begins at `first`, and returns the position of the last one.
+fn Linker.add_endings(edit self, first: Size) -> Size {
+  var ending_for = Map<Times, Size>(), closers = List<Size>(), at = first
+  while @items[at].symbol is :ending(numbers) {
+    for number in numbers {
+      if ending_for.has(number) {
+        fail @items[at].line.refusal("ending {number} is given twice")
+      }
+
+      ending_for[number] = at
+    }
+
+    closer = @closer_before_next_ending(at) else break
+    closers.push(closer)
+    at = closer + 1
+  }
+
+  last_line = @items[at].line
+  times = ending_for.keys().max() else panic("an ending has a number")
+  if closers.is_empty() or @items[at].symbol != :ending([times]) {
+    fail last_line.refusal(
+      "each ending but the last needs its sections, then \":|\", and then the next ending"
+    )
+  }
+
+  var endings = List<Size>()
+  for number in 1..=times {
+    endings.push(ending_for.get(number) else fail last_line.refusal("there's no ending {number}"))
+  }
+
+  @links.repeat_of[first] = @links.repeats.size
+  @add_repeat(at, times, endings, closers)
+  at
+}
+
+// Finds the mark that goes back from this ending, if another ending comes straight after that.
+fn Linker.closer_before_next_ending(self, ending: Size) -> Size? {
+  length = try @items[ending + 1..].find_where(item => item.symbol is not :section(_))
+  closer = ending + 1 + length
+  next = try @items.get(closer + 1)
+  if @items[closer].symbol is :repeat_end(_) and next.symbol is :ending(_) { closer } else { none }
+}
