@@ -1,6 +1,6 @@
 // Matches up a score's marks, so that each jump knows where it lands. Every position in this
 // module is a place in the score's items.
-import ./score { Item, Symbol, Times }
+import ./score { Count, Item, Return, Symbol, Times }
 
 pub data Repeat {
   start: Size,
@@ -17,13 +17,15 @@ pub data Links {
 
 pub fn link(items: [Item]) -> Links {
   check_placement(items)
-  var linker = Linker { items }, at = 0
+  var linker = Linker { items, signs: find_signs(items) }, at = 0
   while at < items.size {
     match items[at].symbol {
       :repeat_start => linker.open_repeat(at)
       :repeat_end(times) => linker.add_repeat(at, times else 2, [], [at])
       :ending(_) => at = linker.add_endings(at)
-      :section(_) => {}
+      :go_back(back) => linker.add_return(at, back)
+      :to_coda(number) => linker.add_coda_jump(at, number)
+      :section(_) | :segno(_) | :coda(_) | :fine => {}
     }
 
     at += 1
@@ -40,9 +42,9 @@ pub fn link(items: [Item]) -> Links {
 type Placement = before_section | after_section | is_section
 
 table placement(symbol: Symbol) -> Placement {
-  :repeat_start or :ending(_) => :before_section
-  :repeat_end(_)              => :after_section
-  :section(_)                 => :is_section
+  :repeat_start or :ending(_) or :segno(_) or :coda(_) => :before_section
+  :repeat_end(_) or :go_back(_) or :to_coda(_) or :fine => :after_section
+  :section(_) => :is_section
 }
 
 fn check_placement(items: [Item]) {
@@ -58,7 +60,42 @@ fn check_placement(items: [Item]) {
   }
 }
 
-type Linker { items: [Item], links: Links = Links {}, open: Size? = none }
+// Finds the marks that a return or a jump looks for, which mustn't be in two places.
+fn find_signs(items: [Item]) -> Map<Symbol, Size> {
+  var signs = Map<Symbol, Size>()
+  for at, item in items {
+    if item.symbol is not :segno(_) | :coda(_) | :to_coda(_) | :fine { continue }
+    if signs.get(item.symbol) is some(first) {
+      fail item.line.refusal("this mark is already on line {items[first].line.number}")
+    }
+
+    signs[item.symbol] = at
+  }
+
+  signs
+}
+
+type Linker {
+  items: [Item],
+  signs: Map<Symbol, Size>,
+  links: Links = Links {},
+  open: Size? = none,  // the "|:" that's waiting to be closed
+}
+
+fn Linker.add_return(edit self, at: Size, back: Return) {
+  @links.targets[at] = @target_of_return(at, back)
+}
+
+fn Linker.target_of_return(self, at: Size, back: Return) -> Size {
+  number = back.segno else return 0
+  if @signs.get(:segno(number)) is some(segno) and segno < at { return segno }
+  fail @items[at].line.refusal("its Segno isn't anywhere before it")
+}
+
+fn Linker.add_coda_jump(edit self, at: Size, number: Count) {
+  @links.targets[at] = @signs.get(:coda(number))
+    else fail @items[at].line.refusal("its Coda is missing, so the song never reaches an ending")
+}
 
 fn Linker.open_repeat(edit self, at: Size) {
   if @open is some(start) {
@@ -84,6 +121,11 @@ fn Linker.add_repeat(edit self, end: Size, times: Times, endings: [Size], closer
 
 fn Linker.target_of_closer(self, at: Size, times: Times) -> Size {
   item = @items[at]
+  if item.symbol is :go_back(back) {
+    if back.goal is none and not back.with_repeats { return @target_of_return(at, back) }
+    fail item.line.refusal("only a plain D.C. or D.S. can lead round to another ending")
+  }
+
   if item.symbol is :repeat_end(some(stated)) and stated != times {
     fail item.line.refusal("the endings go up to {times}")
   }
@@ -135,5 +177,6 @@ fn Linker.closer_before_next_ending(self, ending: Size) -> Size? {
   length = try @items[ending + 1..].find_where(item => item.symbol is not :section(_))
   closer = ending + 1 + length
   next = try @items.get(closer + 1)
-  if @items[closer].symbol is :repeat_end(_) and next.symbol is :ending(_) { closer } else { none }
+  if @items[closer].symbol is not :repeat_end(_) | :go_back(_) { return none }
+  if next.symbol is :ending(_) { closer } else { none }
 }

@@ -1,6 +1,8 @@
 // Reads the secretary's list, which has one section, mark or setting on each line.
 import unicode
-import ./score { Count, Item, Line, Refusal, Score, Section, Symbol, Times, max_times }
+import ./score {
+  Count, Goal, Item, Line, Refusal, Return, Score, Section, Symbol, Times, max_times,
+}
 
 pub fn read(list: Str) -> Score {
   var reader = Reader {}
@@ -67,8 +69,51 @@ fn parse_mark(line: Line) -> Symbol? {
     ["|:"] => :repeat_start
     [":|"] => :repeat_end(none)
     [":|", times, "times"] => :repeat_end(parse_times(line, times))
+    ["fine"] => :fine
+    else => match numbered(plain) {
+      ("segno" | "sign", number) => :segno(number)
+      ("coda", number) => :coda(number)
+      ("to coda", number) => :to_coda(number)
+      else => :go_back(try parse_return(plain))
+    }
+  }
+}
+
+// Reads a return such as "dc" or "ds 2 al coda 2, with repeats".
+fn parse_return(text: Str) -> Return? {
+  shortened = text
+    .replace(",", "")
+    .replace("d c", "dc")
+    .replace("d s", "ds")
+    .replace("da capo", "dc")
+    .replace("dal segno", "ds")
+  without_repeats = shortened.strip_suffix(" with repeats")
+  (origin, heading_for) = (without_repeats else shortened).cut_text(" al ")
+  segno: Count? = match numbered(origin) {
+    ("dc", 1) => none
+    ("ds", number) => number
+    else => return none
+  }
+
+  goal: Goal? = if heading_for is some(words) { try parse_goal(words) } else { none }
+  Return { segno, goal, with_repeats: without_repeats is not none }
+}
+
+fn parse_goal(text: Str) -> Goal? {
+  match numbered(text) {
+    ("fine", 1) => :fine
+    ("coda", number) => :coda(number)
     else => none
   }
+}
+
+// Splits the number off "coda 2". A sign with no number is the first of its kind.
+fn numbered(text: Str) -> (Str, Count) {
+  if text.cut_last(' ') is (name, some(digits)) and parse_count(digits) is some(number) {
+    return (name, number)
+  }
+
+  (text, 1)
 }
 
 // Reads "1", "1, 3" or "1-3".

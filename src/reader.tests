@@ -70,3 +70,16 @@ test "a repeat's numbers are checked" {
   expect reason("ending 1,") == "\"\" isn't a number from 1 to 999"
   expect reason("ending 3-1") == "its numbers run backward"
 }
+
+test "reads signs and returns" {
+  expect mark(each("Segno", "sign 1")) == :segno(1)
+  expect mark("To Coda 2") == :to_coda(2)
+  expect mark(each("D.C.", "D. C.", "da capo"))
+    == :go_back(Return { segno: none, goal: none, with_repeats: false })
+  expect mark(each("D.S. al Fine", "Dal Segno al Fine"))
+    == :go_back(Return { segno: 1, goal: :fine, with_repeats: false })
+  expect mark("D.S. 2 al Coda 3, with repeats")
+    == :go_back(Return { segno: 2, goal: :coda(3), with_repeats: true })
+  expect reason(each("D.C. 2", "D.S. al", "D.S. al Fine 2", "coda 0", "to coda now"))
+    == "this isn't a section, a mark or a setting that I know"
+}

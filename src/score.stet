@@ -25,11 +25,22 @@ pub fn Section.pages(self) -> Text {
   if @first_page == @last_page { "p. {@first_page}" } else { "pp. {@first_page}–{@last_page}" }
 }
 
+// Where a return is heading. Signs and codas are numbered, for the scores that have two of them.
+pub type Goal = fine | coda(Count)
+
+// A D.S., or a D.C. if it has no segno.
+pub data Return { segno: Count?, goal: Goal?, with_repeats: Bool }
+
 pub type Symbol =
   | section(Size)  // its place in the score's sections
   | repeat_start
   | repeat_end(Times?)
   | ending(List<Times>)
+  | segno(Count)
+  | go_back(Return)
+  | to_coda(Count)
+  | coda(Count)
+  | fine
 
 pub data Item { symbol: Symbol, line: Line }
 

@@ -1,40 +1,152 @@
 // Follows the printed directions from the top of the score, as a singer would.
 import ./links { Links }
-import ./score { Item }
+import ./score { Goal, Item, Return }
+
+const never_ends = "so the song never reaches an ending"
 
 // Returns the trail: the sections in the order that they're reached, and between them the marks
 // that sent the choir somewhere else.
 pub fn follow(items: [Item]) -> List<Item> {
   linked = links.link(items)
-  var trail = List<Item>(), at: Size = 0
-  var rounds_left: List<Size> = linked.repeats.map(repeat => repeat.times - 1)
-  while at < items.size {
-    item = items[at]
-    var next: Size = at + 1
-    match item.symbol {
-      :section(_) => trail.push(item)
-      :repeat_end(_) => if linked.repeat_of.get(at) is some(repeat) and rounds_left[repeat] > 0 {
-        rounds_left[repeat] -= 1
-        trail.push(item)
-        next = linked.targets[at]
-      }
-      :ending(_) => if later_ending(linked, rounds_left, at) is some(ending) {
-        trail.push(items[ending])
-        next = ending
-      }
-      :repeat_start => {}
-    }
-
-    at = next
-  }
-
+  trail = walk(items, linked)
+  check_all_used(items, linked, trail)
   trail
 }
 
+fn walk(items: [Item], linked: Links) -> List<Item> {
+  var singer = Singer {
+    rounds_left: linked.repeats.map(repeat => repeat.times - 1),
+    is_return_taken: List.filled(items.size, false),
+  }
+
+  while singer.at < items.size { singer.step(items, linked) }
+  if singer.pending is some(pending) { fail pending.missed(items) }
+  singer.trail
+}
+
+// A return that has been taken, and is still looking for its Fine or its To Coda.
+type Pending { at: Size, goal: Goal }
+
+fn Pending.missed(self, items: [Item]) -> score.Refusal {
+  missing = match @goal {
+    :fine => "no Fine is met"
+    :coda(_) => "its To Coda isn't met"
+  }
+
+  items[@at].line.refusal("{missing} on the way back here, {never_ends}")
+}
+
+type Singer {
+  at: Size = 0,
+  rounds_left: List<Size>,      // for each repeat
+  is_return_taken: List<Bool>,  // for each item
+  pending: Pending? = none,
+  trail: List<Item> = [],
+}
+
+fn Singer.step(edit self, items: [Item], linked: Links) {
+  item = items[@at]
+  match item.symbol {
+    :section(_) => @obey(item, @at + 1)
+    :ending(_) if @later_ending(linked) is some(ending) => @obey(items[ending], ending)
+    :repeat_end(_) => @go_round(item, linked)
+    :go_back(back) if back.goal is none and linked.repeat_of.has(@at) => @go_round(item, linked)
+    :go_back(_) if @pending is some(pending) and pending.at == @at => fail pending.missed(items)
+    :go_back(back) if @is_return_due(linked) => @take_return(item, back, linked)
+    :to_coda(number) if @has_reached(:coda(number), linked) => @take_coda(item, items, linked)
+    :fine if @has_reached(:fine, linked) => {
+      @pending = none
+      @obey(item, items.size)
+    }
+    else => @at += 1
+  }
+}
+
+fn Singer.obey(edit self, item: Item, next: Size) {
+  @trail.push(item)
+  @at = next
+}
+
 // At a repeat's first ending, returns the one to skip to this time round, if any.
-fn later_ending(linked: Links, rounds_left: [Size], at: Size) -> Size? {
-  index = try linked.repeat_of.get(at)
+fn Singer.later_ending(self, linked: Links) -> Size? {
+  index = try linked.repeat_of.get(@at)
   repeat = linked.repeats[index]
-  ending = repeat.endings[repeat.times - 1 - rounds_left[index]]
-  if ending > at { ending } else { none }
+  ending = repeat.endings[repeat.times - 1 - @rounds_left[index]]
+  if ending > @at { ending } else { none }
+}
+
+fn Singer.go_round(edit self, item: Item, linked: Links) {
+  repeat = linked.repeat_of[@at]
+  if @rounds_left[repeat] == 0 {
+    @at += 1
+  } else {
+    @rounds_left[repeat] -= 1
+    @obey(item, linked.targets[@at])
+  }
+}
+
+// A return, a To Coda or a Fine that's inside a repeat waits for the last time round.
+fn Singer.is_last_time_here(self, linked: Links) -> Bool {
+  every index, repeat in linked.repeats {
+    not (repeat.start <= @at < repeat.end and @rounds_left[index] > 0)
+  }
+}
+
+fn Singer.is_return_due(self, linked: Links) -> Bool {
+  @pending is none and not @is_return_taken[@at] and @is_last_time_here(linked)
+}
+
+fn Singer.has_reached(self, goal: Goal, linked: Links) -> Bool {
+  @pending is some(pending) and pending.goal == goal and @is_last_time_here(linked)
+}
+
+// Repeats that have been sung have no rounds left, so they're skipped unless they're wound back.
+fn Singer.take_return(edit self, item: Item, back: Return, linked: Links) {
+  target = linked.targets[@at]
+  if back.with_repeats {
+    for index, repeat in linked.repeats {
+      if target < repeat.end < @at { @rounds_left[index] = repeat.times - 1 }
+    }
+  }
+
+  @is_return_taken[@at] = true
+  if back.goal is some(goal) { @pending = Pending { at: @at, goal } }
+  @obey(item, target)
+}
+
+fn Singer.take_coda(edit self, item: Item, items: [Item], linked: Links) {
+  pending = @pending else panic("a return activated this jump")
+  coda = linked.targets[@at]
+  if coda < pending.at {
+    return_line = items[pending.at].line.number
+    fail items[coda].line.refusal(
+      "it leads to the return on line {return_line} again, {never_ends}"
+    )
+  }
+
+  // The repeats that the jump passes over mustn't stay wound back for a later return.
+  for index, repeat in linked.repeats {
+    if repeat.end < pending.at { @rounds_left[index] = 0 }
+  }
+
+  @pending = none
+  @obey(item, coda)
+}
+
+// Something that's never used is nearly always a slip in the list, which would give a wrong map.
+fn check_all_used(items: [Item], linked: Links, trail: [Item]) {
+  used_lines = Set.of(trail.map(item => item.line.number))
+  targets = Set.of(linked.targets.values())
+  for at, item in items {
+    if used_lines.has(item.line.number) { continue }
+    reason = match item.symbol {
+      :section(_) | :go_back(_) => "the directions never lead to this"
+      :to_coda(_) => "no return \"al Coda\" activates this jump"
+      :fine if at + 1 < items.size => "no return \"al Fine\" stops here"
+      :segno(_) | :coda(_) if not targets.has(at) => "no mark jumps here"
+      :fine | :segno(_) | :coda(_) | :repeat_start | :repeat_end(_) | :ending(_) => continue
+    }
+
+    fail item.line.refusal(reason)
+  }
 }

@@ -50,3 +50,74 @@ test "endings that don't add up are named" {
   expect order("A; ending 1; B; :|; ending 2")
     == `line 5, "ending 2": a section has to come after this mark`
 }
+
+test "returns" {
+  expect order("A; B; D.C.; C") == "ABABC"
+  expect order("A; Segno; B; D.S.") == "ABB"
+  expect order("A; Fine; B; D.C. al Fine") == "ABA"
+  expect order("A; Fine; D.C. al Fine") == "AA"
+  expect order("A; Segno; B; To Coda; C; D.S. al Coda; Coda; D; Fine") == "ABCBD"
+  expect order("A; Fine; B; Segno; C; D.S.; D; D.C. al Fine") == "ABCCDA"
+}
+
+test "each coda waits for its own return" {
+  expect order(
+    "A; Segno; B; To Coda 2; C; To Coda; D; D.S. al Coda; Coda; E; D.S. al Coda 2; Coda 2; F"
+  ) == "ABCDBCEBF"
+  expect order("A; Fine; B; To Coda; C; D.C. al Coda; Coda; D; D.C. al Fine") == "ABCABDA"
+}
+
+test "after a return, repeats are skipped and the last ending is taken" {
+  expect order("|:; A; ending 1; B; :|; ending 2; C; Fine; D; D.C. al Fine") == "ABACDAC"
+  expect order("|:; A; Segno; B; :|; To Coda; C; D.S. al Coda; Coda; |:; D; :|") == "ABABCBDD"
+}
+
+test "with repeats, a mark inside one waits for the last time round" {
+  expect order("|:; A; :|; Fine; B; D.C. al Fine with repeats") == "AABAA"
+  expect order("|:; A; Fine; B; :|; C; D.C. al Fine with repeats") == "ABABCABA"
+  expect order("A; To Coda; ending 1; B; :|; ending 2; C; D.C. al Coda with repeats; Coda; D")
+    == "ABACABAD"
+  expect order("|:; A; D.C.; B; :|") == "ABAAB"
+}
+
+test "with repeats applies to its own return alone" {
+  expect order("|:; A; :|; Segno; |:; B; :|; D.S. with repeats; C; D.C.") == "AABBBBCABC"
+  expect order("A; To Coda; |:; B; :|; Fine; C; D.C. al Coda with repeats; Coda; D; D.C. al Fine")
+    == "ABBCADAB"
+}
+
+test "a return can lead round to a later ending" {
+  expect order("A; Segno; B; |:; C; ending 1; D; :|; ending 2; E; D.S.; ending 3; F") == "ABCDCEBCF"
+  expect order("A; ending 1, 2; B; D.C.; ending 3; C") == "ABABAC"
+  expect order("A; Fine; ending 1; B; D.C. al Fine; ending 2; C")
+    == `line 5, "D.C. al Fine": only a plain D.C. or D.S. can lead round to another ending`
+}
+
+test "directions that never reach an ending are refused, and the mark is named" {
+  no_fine = "no Fine is met on the way back here, so the song never reaches an ending"
+  expect order("A; B; D.C. al Fine") == `line 3, "D.C. al Fine": ` + no_fine
+  expect order("A; Fine; Segno; B; D.S. al Fine") == `line 5, "D.S. al Fine": ` + no_fine
+  expect order("A; D.C. al Fine; B; Fine") == `line 2, "D.C. al Fine": ` + no_fine
+
+  no_jump = "its To Coda isn't met on the way back here, so the song never reaches an ending"
+  expect order("A; D.C. al Coda; Coda; B") == `line 2, "D.C. al Coda": ` + no_jump
+  expect order("A; To Coda; B; D.C. al Coda 2; Coda; C") == `line 4, "D.C. al Coda 2": ` + no_jump
+
+  expect order("A; To Coda; B; D.C. al Coda; C")
+    == `line 2, "To Coda": its Coda is missing, so the song never reaches an ending`
+  expect order("A; To Coda; B; Coda; C; D.C. al Coda")
+    == `line 4, "Coda": it leads to the return on line 6 again, so the song never reaches an ending`
+  expect order("A; D.S.; Segno; B") == `line 2, "D.S.": its Segno isn't anywhere before it`
+}
+
+test "a mark or a section that's never used is named" {
+  expect order("A; Fine; B; D.C.") == `line 2, "Fine": no return "al Fine" stops here`
+  expect order("A; To Coda; B; D.C.; Coda; C")
+    == `line 2, "To Coda": no return "al Coda" activates this jump`
+  expect order("A; Segno; B") == `line 2, "Segno": no mark jumps here`
+  expect order("A; Fine; B; D.C. al Fine; C")
+    == `line 5, "section: C, 3 bars, page 3": the directions never lead to this`
+  expect order("A; Fine; B; D.C. al Fine; D.C.")
+    == `line 5, "D.C.": the directions never lead to this`
+  expect order("Segno; A; Segno; B; D.S.") == `line 3, "Segno": this mark is already on line 1`
+}
