@@ -1,18 +1,19 @@
 // The sung order as plain text, for checking against the score.
 import printf
 import unicode
-import ./score { Item, Score }
+import ./passes { Pass }
+import ./score { Score }
 
-pub fn write(song: Score, trail: [Item]) -> Text {
+pub fn write(song: Score, all: [Pass]) -> Text {
   var rows = List<List<Text>>()
-  for item in trail {
-    :section(index) = item.symbol else continue
-    section = song.sections[index]
-    rows.push([safe(section.name), section.bars.with_noun("bar"), section.pages()])
+  for pass in all {
+    if pass.is_cut { continue }
+    section = song.sections[pass.section]
+    rows.push([safe(section.name), pass.ordinal(), section.bars.with_noun("bar"), section.pages()])
   }
 
   heading = if song.title is some(title) { "{safe(title)}\n" } else { "" }
-  heading + unicode.format_table(rows, [:left, :right, :left])
+  heading + unicode.format_table(rows, [:left, :right, :right, :left])
 }
 
 fn safe(text: Str) -> Text { printf.replace_control_chars(text) }

@@ -3,9 +3,9 @@ import cli
 import io
 import system
 import ./listing
+import ./passes
 import ./reader
 import ./score { Refusal }
-import ./walk
 
 // Draws a song's repeats, endings and jumps as a road map for singers.
 data Options {
@@ -22,7 +22,7 @@ const could_not_write: u8 = 3
 fn make(list: [u8]) -> Text {
   text = list.utf8() else fail Refusal { line: none, reason: "the list isn't saved as UTF-8 text" }
   song = reader.read(text)
-  listing.write(song, walk.follow(song.items))
+  listing.write(song, passes.list(song))
 }
 
 fn would_overwrite_list(options: Options) -> Bool {

@@ -9,8 +9,8 @@ const song = """
 
 const order = """
   Evening
-  Verse  16 bars  pp. 1–2
-  Amen     1 bar  p. 2
+  Verse  1st  16 bars  pp. 1–2
+  Amen   1st    1 bar  p. 2
 
   """
 

@@ -1,7 +1,7 @@
 // Reads the secretary's list, which has one section, mark or setting on each line.
 import unicode
 import ./score {
-  Count, Goal, Item, Line, Refusal, Return, Score, Section, Symbol, Times, max_times,
+  Count, Cut, Goal, Item, Line, Place, Refusal, Return, Score, Section, Symbol, Times, max_times,
 }
 
 pub fn read(list: Str) -> Score {
@@ -32,6 +32,7 @@ fn Reader.add_line(edit self, line: Line) {
   match heading.lower_ascii().words().list() {
     ["title"] => @set_title(line, value)
     ["section"] => @add_section(line, value)
+    ["cut"] => @score.cuts.push(read_cut(line, value))
     else => fail line.refusal("this isn't a section, a mark or a setting that I know")
   }
 }
@@ -56,6 +57,29 @@ fn Reader.add_section(edit self, line: Line, value: Str) {
 
   @score.items.push(Item { symbol: :section(@score.sections.size), line })
   @score.sections.push(section)
+}
+
+fn read_cut(line: Line, value: Str) -> Cut {
+  parts = fields(value)
+  if parts[1..].find_where(part => part.lower_ascii().starts_with("through ")) is some(at) {
+    var end = copy parts[at + 1..]
+    end[0] = end[0]["through ".size..]
+    return Cut { from: read_place(line, parts[..at + 1]), through: read_place(line, end), line }
+  }
+
+  Cut { from: read_place(line, parts), through: none, line }
+}
+
+// Reads "Verse" or "Verse, pass 2", already split at the comma.
+fn read_place(line: Line, parts: [Str]) -> Place {
+  if parts is [name] and not name.is_empty() { return Place { name, pass: none } }
+  if parts is [name, which]
+      and which.lower_ascii().strip_prefix("pass ") is some(digits)
+      and parse_count(digits) is some(pass) {
+    return Place { name, pass }
+  }
+
+  fail line.refusal("write a cut like \"cut: Verse, pass 2, through Chorus\"")
 }
 
 // Returns none if the line isn't a mark.

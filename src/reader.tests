@@ -83,3 +83,11 @@ test "reads signs and returns" {
   expect reason(each("D.C. 2", "D.S. al", "D.S. al Fine 2", "coda 0", "to coda now"))
     == "this isn't a section, a mark or a setting that I know"
 }
+
+test "a cut names one place or two" {
+  cut = read("Cut: Through the night, Through Amen, Pass 2\nsection: A, 1 bar, page 1").cuts[0]
+  expect cut.from == Place { name: "Through the night", pass: none }
+  expect cut.through == Place { name: "Amen", pass: 2 }
+  expect reason(each("cut:", "cut: A, B", "cut: A, pass 0", "cut: A, through B, through C"))
+    == `write a cut like "cut: Verse, pass 2, through Chorus"`
+}

@@ -44,8 +44,14 @@ pub type Symbol =
 
 pub data Item { symbol: Symbol, line: Line }
 
+// A section by its name. With no pass, it stands for each of them.
+pub data Place { name: Text, pass: Count? }
+
+pub data Cut { from: Place, through: Place?, line: Line }
+
 pub data Score {
   title: Text? = none,
   sections: List<Section> = [],
   items: List<Item> = [],  // the sections and the marks between them
+  cuts: List<Cut> = [],
 }
