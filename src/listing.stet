@@ -1,19 +1,31 @@
 // The sung order as plain text, for checking against the score.
 import printf
 import unicode
-import ./passes { Pass }
+import ./route { Route }
 import ./score { Score }
 
-pub fn write(song: Score, all: [Pass]) -> Text {
+pub fn write(song: Score, way: Route) -> Text {
   var rows = List<List<Text>>()
-  for pass in all {
-    if pass.is_cut { continue }
+  for pass in way.sung {
     section = song.sections[pass.section]
     rows.push([safe(section.name), pass.ordinal(), section.bars.with_noun("bar"), section.pages()])
   }
 
-  heading = if song.title is some(title) { "{safe(title)}\n" } else { "" }
-  heading + unicode.format_table(rows, [:left, :right, :right, :left])
+  // The rows are lined up as one table, and then the jumps go between them.
+  table_text = unicode.format_table(rows, [:left, :right, :right, :left])
+  var text = if song.title is some(title) { "{safe(title)}\n" } else { "" }, jumps_made = 0
+  for step, row in table_text.lines() {
+    if way.jumps.get(jumps_made) is some(jump) and jump.step == step {
+      jumps_made += 1
+      text.add("({jumps_made}) {jump.reason()}")
+      if jump.back_to_page is some(page) { text.add(" - TURN BACK to page {page}") }
+      text.add("\n")
+    }
+
+    text.add("    {row}\n")
+  }
+
+  "{text}{way.summary()}\n"
 }
 
 fn safe(text: Str) -> Text { printf.replace_control_chars(text) }

@@ -3,8 +3,8 @@ import cli
 import io
 import system
 import ./listing
-import ./passes
 import ./reader
+import ./route
 import ./score { Refusal }
 
 // Draws a song's repeats, endings and jumps as a road map for singers.
@@ -22,7 +22,7 @@ const could_not_write: u8 = 3
 fn make(list: [u8]) -> Text {
   text = list.utf8() else fail Refusal { line: none, reason: "the list isn't saved as UTF-8 text" }
   song = reader.read(text)
-  listing.write(song, passes.list(song))
+  listing.write(song, route.plan(song))
 }
 
 fn would_overwrite_list(options: Options) -> Bool {

@@ -4,13 +4,17 @@ import server/scenarios { CommandResult, read_file, run_command, write_file }
 const song = """
   title: Evening
   section: Verse, 16 bars, pages 1-2
+  :|
   section: Amen, 1 bar, page 2
   """
 
 const order = """
   Evening
-  Verse  1st  16 bars  pp. 1–2
-  Amen   1st    1 bar  p. 2
+      Verse  1st  16 bars  pp. 1–2
+  (1) Repeat - TURN BACK to page 1
+      Verse  2nd  16 bars  pp. 1–2
+      Amen   1st    1 bar  p. 2
+  33 bars, 1 jump, 1 backward page turn
 
   """
 

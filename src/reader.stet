@@ -1,7 +1,8 @@
 // Reads the secretary's list, which has one section, mark or setting on each line.
 import unicode
 import ./score {
-  Count, Cut, Goal, Item, Line, Place, Refusal, Return, Score, Section, Symbol, Times, max_times,
+  Count, Cut, Goal, Item, Line, Place, Refusal, Return, Score, Section, StatedTotal, Symbol, Times,
+  max_times,
 }
 
 pub fn read(list: Str) -> Score {
@@ -32,6 +33,7 @@ fn Reader.add_line(edit self, line: Line) {
   match heading.lower_ascii().words().list() {
     ["title"] => @set_title(line, value)
     ["section"] => @add_section(line, value)
+    ["total"] => @set_total(line, value)
     ["cut"] => @score.cuts.push(read_cut(line, value))
     else => fail line.refusal("this isn't a section, a mark or a setting that I know")
   }
@@ -41,6 +43,12 @@ fn Reader.set_title(edit self, line: Line, title: Str) {
   if @score.title is not none { fail line.refusal("the song already has a title") }
   if title.is_empty() { fail line.refusal("the title is missing") }
   @score.title = title
+}
+
+fn Reader.set_total(edit self, line: Line, value: Str) {
+  if @score.total is not none { fail line.refusal("the song already has a total") }
+  bars = parse_bars(value) else fail line.refusal("write a total like \"total: 84 bars\"")
+  @score.total = StatedTotal { bars, line }
 }
 
 fn Reader.add_section(edit self, line: Line, value: Str) {
@@ -94,7 +102,7 @@ fn parse_mark(line: Line) -> Symbol? {
     [":|"] => :repeat_end(none)
     [":|", times, "times"] => :repeat_end(parse_times(line, times))
     ["fine"] => :fine
-    else => match numbered(plain) {
+    else => match split_number(plain) {
       ("segno" | "sign", number) => :segno(number)
       ("coda", number) => :coda(number)
       ("to coda", number) => :to_coda(number)
@@ -113,7 +121,7 @@ fn parse_return(text: Str) -> Return? {
     .replace("dal segno", "ds")
   without_repeats = shortened.strip_suffix(" with repeats")
   (origin, heading_for) = (without_repeats else shortened).cut_text(" al ")
-  segno: Count? = match numbered(origin) {
+  segno: Count? = match split_number(origin) {
     ("dc", 1) => none
     ("ds", number) => number
     else => return none
@@ -124,7 +132,7 @@ fn parse_return(text: Str) -> Return? {
 }
 
 fn parse_goal(text: Str) -> Goal? {
-  match numbered(text) {
+  match split_number(text) {
     ("fine", 1) => :fine
     ("coda", number) => :coda(number)
     else => none
@@ -132,7 +140,7 @@ fn parse_goal(text: Str) -> Goal? {
 }
 
 // Splits the number off "coda 2". A sign with no number is the first of its kind.
-fn numbered(text: Str) -> (Str, Count) {
+fn split_number(text: Str) -> (Str, Count) {
   if text.cut_last(' ') is (name, some(digits)) and parse_count(digits) is some(number) {
     return (name, number)
   }

@@ -91,3 +91,8 @@ test "a cut names one place or two" {
   expect reason(each("cut:", "cut: A, B", "cut: A, pass 0", "cut: A, through B, through C"))
     == `write a cut like "cut: Verse, pass 2, through Chorus"`
 }
+
+test "a total is a number of bars, given once" {
+  expect reason("total: many") == `write a total like "total: 84 bars"`
+  expect reason("total: 8 bars\ntotal: 8 bars") == "the song already has a total"
+}

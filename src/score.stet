@@ -31,6 +31,37 @@ pub type Goal = fine | coda(Count)
 // A D.S., or a D.C. if it has no segno.
 pub data Return { segno: Count?, goal: Goal?, with_repeats: Bool }
 
+pub fn Return.name(self) -> Text {
+  origin = if @segno is some(number) { numbered("D.S.", number) } else { "D.C." }
+  heading_for = match @goal {
+    none => ""
+    some(:fine) => " al Fine"
+    some(:coda(number)) => " al {numbered("Coda", number)}"
+  }
+
+  origin + heading_for + if @with_repeats { " with repeats" } else { "" }
+}
+
+pub fn numbered(sign: Str, number: Count) -> Text {
+  if number == 1 { sign } else { "{sign} {number}" }
+}
+
+// Writes 1, 2, 3 and 5 as "1–3, 5".
+pub fn number_ranges(numbers: [Int]) -> Text {
+  var ranges = List<(Int, Int)>()
+  for number in numbers {
+    if ranges.last() is some((_, last)) and number - 1 == last {
+      ranges[ranges.size - 1].1 = number
+    } else {
+      ranges.push((number, number))
+    }
+  }
+
+  ranges.map(((first, last)) => if first == last { "{first}" } else { "{first}–{last}" }).join(", ")
+}
+
+expect number_ranges([1, 2, 3, 5]) == "1–3, 5"
+
 pub type Symbol =
   | section(Size)  // its place in the score's sections
   | repeat_start
@@ -49,9 +80,12 @@ pub data Place { name: Text, pass: Count? }
 
 pub data Cut { from: Place, through: Place?, line: Line }
 
+pub data StatedTotal { bars: Count, line: Line }
+
 pub data Score {
   title: Text? = none,
   sections: List<Section> = [],
   items: List<Item> = [],  // the sections and the marks between them
   cuts: List<Cut> = [],
+  total: StatedTotal? = none,
 }

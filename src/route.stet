@@ -1,0 +1,100 @@
+// Turns the passes into what a singer follows: a start, numbered jumps and an end.
+import ./passes { Pass }
+import ./score { Count, Item, Refusal, Score, Section }
+
+pub data Jump {
+  from: Size,    // the section that it leaves at the end of
+  to: Size,      // the section that it lands at the start of
+  step: Size,    // where it lands in the sung order
+  mark: Item?,   // the printed mark that it starts with, if any
+  is_cut: Bool,  // whether it leaves out something that's printed
+  back_to_page: Count?,
+}
+
+pub data Route {
+  passes: List<Pass>,  // with the ones that are cut
+  sung: List<Pass>,
+  jumps: List<Jump>,  // jump number 1 comes first
+  bars: Int,
+}
+
+pub fn plan(song: Score) -> Route {
+  all = passes.list(song)
+  (sung, jumps) = join_up(song.sections, all)
+  bars = total_bars(song.sections, sung)
+  if song.total is some(stated) and stated.bars != bars {
+    fail stated.line.refusal("the sung order comes to {bars.with_noun("bar")}")
+  }
+
+  Route { passes: all, sung, jumps, bars }
+}
+
+// Drops the passes that are cut, and adds a jump wherever the choir doesn't just read on.
+fn join_up(sections: [Section], all: [Pass]) -> (List<Pass>, List<Jump>) {
+  var sung = List<Pass>(), jumps = List<Jump>()
+  for at, pass in all {
+    if pass.is_cut { continue }
+    if sung.last() is some(before) and pass.section != before.section + 1 {
+      jumps.push(Jump {
+        from: before.section,
+        to: pass.section,
+        step: sung.size,
+        mark: before.next_mark,
+        is_cut: all[at - 1].is_cut,
+        back_to_page: backward_turn(sections[before.section], sections[pass.section]),
+      })
+    }
+
+    sung.push(pass)
+  }
+
+  (sung, jumps)
+}
+
+fn backward_turn(from: Section, to: Section) -> Count? {
+  if to.first_page < from.last_page { to.first_page } else { none }
+}
+
+fn total_bars(sections: [Section], sung: [Pass]) -> Int {
+  var total = 0
+  for pass in sung {
+    total = total.checked_add(sections[pass.section].bars)
+      else fail Refusal { line: none, reason: "the song has too many bars to count" }
+  }
+
+  total
+}
+
+// What's sung between jump `number` and the next. Leg 0 is the one from the start.
+pub fn Route.leg(self, number: Size) -> [Pass] {
+  start = if number == 0 { 0 } else { @jumps[number - 1].step }
+  end = if number == @jumps.size { @sung.size } else { @jumps[number].step }
+  @sung[start..end]
+}
+
+// Says why the jump is made, as in "Repeat" or "D.S. al Coda, then cut".
+pub fn Jump.reason(self) -> Text {
+  // "Repeat, then cut" would be a puzzling name for an arrow that points forward.
+  if @is_cut and @to > @from { return "Cut" }
+  mark = @mark else return "Cut"
+  name = match mark.symbol {
+    :repeat_end(_) => "Repeat"
+    :ending(numbers) => "To ending {score.number_ranges(numbers)}"
+    :go_back(back) => back.name()
+    :to_coda(number) => "To {score.numbered("Coda", number)}"
+    :fine | :section(_) | :repeat_start | :segno(_) | :coda(_) =>
+      panic("only a jump's mark is kept")
+  }
+
+  if @is_cut { "{name}, then cut" } else { name }
+}
+
+pub fn Route.summary(self) -> Text {
+  turns = @jumps.count(jump => jump.back_to_page is not none)
+  counts = [
+    @bars.with_noun("bar"),
+    @jumps.size.with_noun("jump"),
+    turns.with_noun("backward page turn"),
+  ]
+  counts.join(", ")
+}

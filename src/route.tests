@@ -1,0 +1,50 @@
+import ./reader
+import ./shorthand
+
+fn planned(directions: Str) -> Route { plan(reader.read(shorthand.list(directions))) }
+
+fn jumps(directions: Str) -> List<Text> {
+  planned(directions).jumps.map(jump => {
+    turn = if jump.back_to_page is some(page) { " !{page}" } else { "" }
+    "{jump.from}>{jump.to} {jump.reason()}{turn}"
+  })
+}
+
+test "each jump has its reason, and a warning if it turns back" {
+  expect jumps("A; B").is_empty()
+  expect jumps("A; Segno; B; To Coda 2; ending 1; C; :|; ending 2; D; D.S. al Coda 2; Coda 2; E")
+    == ["2>0 Repeat !1", "1>3 To ending 2", "3>1 D.S. al Coda 2 !2", "1>4 To Coda 2"]
+}
+
+test "going back within a page isn't a turn, but going back within a section can be" {
+  expect jumps("A; section: B, 4 bars, page 1; :|") == ["1>0 Repeat"]
+  expect jumps("section: A, 4 bars, pages 1-2; :|") == ["0>0 Repeat !1"]
+}
+
+test "cuts add jumps, move them and remove them" {
+  expect jumps("A; B; C; cut: B") == ["0>2 Cut"]
+  expect jumps("A; B; C; D.C.; cut: A, pass 2") == ["2>1 D.C., then cut !2"]
+  expect jumps("A; B; C; :|; cut: C, pass 1") == ["1>0 Cut !1"]
+  expect jumps("A; B; :|; C; cut: A, pass 2, through B").is_empty()
+  expect jumps("A; :|; B; C; cut: A, pass 2, through B") == ["0>2 Cut"]
+  expect jumps("A; B; C; cut: A; cut: C").is_empty()
+}
+
+test "the legs are the sung order, split at the jumps" {
+  way = planned("A; |:; B; :|; C")
+  expect way.leg(0).map(pass => pass.section) == [0, 1]
+  expect way.leg(1).map(pass => pass.section) == [1, 2]
+}
+
+test "the total counts what's sung, and has to match the one that's stated" {
+  expect planned("A; B; :|; C; cut: A, pass 2; total: 8 bars").bars == 8
+  expect planned("A; B; :|; total: 3 bars") fails Refusal {
+    reason: "the sung order comes to 6 bars",
+    ..,
+  }
+
+  expect planned("section: A, {Int.max_value()} bars, page 1; :|") fails Refusal {
+    reason: "the song has too many bars to count",
+    ..,
+  }
+}
