@@ -1,5 +1,6 @@
 import ./reader
 import ./shorthand
+import ./songs
 
 fn planned(directions: Str) -> Route { plan(reader.read(shorthand.list(directions))) }
 
@@ -47,4 +48,61 @@ test "the total counts what's sung, and has to match the one that's stated" {
     reason: "the song has too many bars to count",
     ..,
   }
+}
+
+test "a made-up song is sung in the order that its form gives" (sketch: songs.Sketch) {
+  song = songs.compose(sketch)
+  way = plan(reader.read(song.list()))
+  expect way.sung.map(pass => (pass.section, pass.number)) == song.sung
+  expect way.bars == song.sung.sum(((section, _)) => song.sections[section].bars)
+  for step in 1..song.sung.size {
+    from = song.sections[song.sung[step - 1].0].last_page
+    to = song.sections[song.sung[step].0].first_page
+    warning = way.jumps.first_where(jump => jump.step == step)?.back_to_page
+    expect warning == if to < from { to } else { none }
+  }
+}
+
+const marks: List<Text> = [
+  "|:",
+  ":|",
+  "ending 1",
+  "ending 2",
+  "Segno",
+  "To Coda",
+  "Coda",
+  "Fine",
+  "D.C.",
+  "D.S.",
+  "D.C. al Fine",
+  "D.S. al Coda",
+  "D.S. al Coda with repeats",
+]
+
+// Most of these are nonsense. The rest have to keep the rules, however odd they are.
+test "any four marks are refused by name, or else make a sound route" {
+  set_time_limit(120s)
+  var accepted = 0
+  for choice in 0..marks.size.pow(4) {
+    [a, b, c, d] = [0, 1, 2, 3].map(place => marks[choice / marks.size.pow(place) % marks.size])
+      else panic("there are four")
+    for directions in [
+      "A; {a}; B; {b}; C; {c}; D; {d}; E",
+      "{a}; A; {b}; B; {c}; {d}; C",
+      "A; {a}; B; {b}; {c}; C; {d}",
+    ] {
+      way = planned(directions) catch refusal {
+        expect refusal.line is not none
+        continue
+      }
+
+      accepted += 1
+      reasons = way.jumps.map(jump => jump.reason())
+      if reasons.find("To Coda") is some(at) {
+        expect reasons[..at].any(reason => reason.contains("al Coda"))
+      }
+    }
+  }
+
+  expect accepted > 100
 }
