@@ -19,6 +19,18 @@ pub data Route {
 }
 
 pub fn plan(song: Score) -> Route {
+  claim if succeeds { leads_through(result.jumps, result.sung) }
+  claim if succeeds {
+    every jump in result.jumps { is_at_its_step(result.sung, jump) }
+  }
+
+  claim if succeeds { result.sung == result.passes.filter(pass => not pass.is_cut) }
+  claim if succeeds { result.bars == bars_in(song.sections, result.sung) }
+  claim if succeeds and song.total is some(stated) { result.bars == stated.bars }
+  claim if succeeds {
+    every jump in result.jumps { is_warning_right(song.sections, jump) }
+  }
+
   all = passes.list(song)
   (sung, jumps) = join_up(song.sections, all)
   bars = total_bars(song.sections, sung)
@@ -29,10 +41,56 @@ pub fn plan(song: Score) -> Route {
   Route { passes: all, sung, jumps, bars }
 }
 
+// The sections that a singer goes through, who reads on from `start` to the tail of each jump in
+// turn, takes it, and after the last one reads on to `end`.
+spec fn follow(start: Int, jumps: [Jump], end: Int) -> List<Int> {
+  last = jumps.last() else return range_list(start, end + 1)
+  follow(start, jumps[..jumps.size - 1], last.from) + range_list(last.to, end + 1)
+}
+
+// Whether reading on always brings that singer to the next jump, and at last to `end`.
+spec fn can_follow(start: Int, jumps: [Jump], end: Int) -> Bool {
+  last = jumps.last() else return start <= end
+  can_follow(start, jumps[..jumps.size - 1], last.from) and last.to <= end
+}
+
+spec fn leads_through(jumps: [Jump], sung: [Pass]) -> Bool {
+  if sung.is_empty() { return jumps.is_empty() }
+  start = sung[0].section
+  end = sung[sung.size - 1].section
+  can_follow(start, jumps, end) and follow(start, jumps, end) == sung.map(pass => Int(pass.section))
+}
+
+spec fn is_at_its_step(sung: [Pass], jump: Jump) -> Bool {
+  0 < jump.step < sung.size
+    and sung[jump.step - 1].section == jump.from
+    and sung[jump.step].section == jump.to
+}
+
+spec fn bars_in(sections: [Section], sung: [Pass]) -> Int {
+  sung.sum(pass => if pass.section < sections.size { sections[pass.section].bars } else { 0 })
+}
+
+spec fn is_warning_right(sections: [Section], jump: Jump) -> Bool {
+  if jump.from >= sections.size or jump.to >= sections.size { return false }
+  page = sections[jump.to].first_page
+  if page < sections[jump.from].last_page {
+    jump.back_to_page == page
+  } else {
+    jump.back_to_page is none
+  }
+}
+
 // Drops the passes that are cut, and adds a jump wherever the choir doesn't just read on.
 fn join_up(sections: [Section], all: [Pass]) -> (List<Pass>, List<Jump>) {
   var sung = List<Pass>(), jumps = List<Jump>()
   for at, pass in all {
+    invariant leads_through(jumps, sung)
+    invariant sung == all[..at].filter(each => not each.is_cut)
+    invariant every jump in jumps {
+      is_at_its_step(sung, jump) and is_warning_right(sections, jump)
+    }
+
     if pass.is_cut { continue }
     if sung.last() is some(before) and pass.section != before.section + 1 {
       jumps.push(Jump {

@@ -7,10 +7,40 @@ const never_ends = "so the song never reaches an ending"
 // Returns the trail: the sections in the order that they're reached, and between them the marks
 // that sent the choir somewhere else.
 pub fn follow(items: [Item]) -> List<Item> {
+  claim terminates
+
+  // A coda jump is only taken while the return that activates it is waiting for it, and likewise
+  // for a Fine.
+  claim if succeeds { is_each_activated(result) }
+
+  // No trail is given out that ends with a return still looking for its Fine or its coda.
+  claim if succeeds { awaited(result) is none }
+
   linked = links.link(items)
   trail = walk(items, linked)
   check_all_used(items, linked, trail)
   trail
+}
+
+// What the choir is looking out for, once it has sung this much.
+spec fn awaited(trail: [Item]) -> Goal? {
+  last = trail.last() else return none
+  match last.symbol {
+    :go_back(back) if back.goal is not none => back.goal
+    :to_coda(_) | :fine => none
+    else => awaited(trail[..trail.size - 1])
+  }
+}
+
+spec fn is_each_activated(trail: [Item]) -> Bool {
+  last = trail.last() else return true
+  before = trail[..trail.size - 1]
+  is_each_activated(before) and match last.symbol {
+    :to_coda(number) => awaited(before) is some(:coda(wanted)) and wanted == number
+    :fine => awaited(before) is some(:fine)
+    :go_back(back) => back.goal is none or awaited(before) is none
+    else => true
+  }
 }
 
 fn walk(items: [Item], linked: Links) -> List<Item> {
@@ -19,7 +49,18 @@ fn walk(items: [Item], linked: Links) -> List<Item> {
     is_return_taken: List.filled(items.size, false),
   }
 
-  while singer.at < items.size { singer.step(items, linked) }
+  while singer.at < items.size {
+    invariant is_each_activated(singer.trail) and awaited(singer.trail) == singer.pending?.goal
+    decreases (
+      singer.is_return_taken.count(is_taken => not is_taken),
+      if singer.pending is none { 0 } else { 1 },
+      singer.rounds_left.sum(),
+      max(items.size - singer.at, 0),
+    )
+
+    singer.step(items, linked)
+  }
+
   if singer.pending is some(pending) { fail pending.missed(items) }
   singer.trail
 }
@@ -48,7 +89,8 @@ fn Singer.step(edit self, items: [Item], linked: Links) {
   item = items[@at]
   match item.symbol {
     :section(_) => @obey(item, @at + 1)
-    :ending(_) if @later_ending(linked) is some(ending) => @obey(items[ending], ending)
+    :ending(_) if linked.repeat_of.has(@at) => @choose_ending(linked)
+    :ending(_) => @obey(item, @at + 1)  // A later ending is only ever reached by skipping to it.
     :repeat_end(_) => @go_round(item, linked)
     :go_back(back) if back.goal is none and linked.repeat_of.has(@at) => @go_round(item, linked)
     :go_back(_) if @pending is some(pending) and pending.at == @at => fail pending.missed(items)
@@ -67,12 +109,12 @@ fn Singer.obey(edit self, item: Item, next: Size) {
   @at = next
 }
 
-// At a repeat's first ending, returns the one to skip to this time round, if any.
-fn Singer.later_ending(self, linked: Links) -> Size? {
-  index = try linked.repeat_of.get(@at)
+// At a repeat's first ending, goes on into it or skips to the one for this time round.
+fn Singer.choose_ending(edit self, linked: Links) {
+  index = linked.repeat_of[@at]
   repeat = linked.repeats[index]
   ending = repeat.endings[repeat.times - 1 - @rounds_left[index]]
-  if ending > @at { ending } else { none }
+  @at = if ending > @at { ending } else { @at + 1 }
 }
 
 fn Singer.go_round(edit self, item: Item, linked: Links) {
