@@ -8,11 +8,18 @@ pub fn write(song: Score, way: Route) -> Text {
   var rows = List<List<Text>>()
   for pass in way.sung {
     section = song.sections[pass.section]
-    rows.push([safe(section.name), pass.ordinal(), section.bars.with_noun("bar"), section.pages()])
+    cue = safe(section.cue(pass.number) else "")
+    rows.push([
+      safe(section.name),
+      pass.ordinal(),
+      section.bars.with_noun("bar"),
+      section.pages(),
+      cue,
+    ])
   }
 
   // The rows are lined up as one table, and then the jumps go between them.
-  table_text = unicode.format_table(rows, [:left, :right, :right, :left])
+  table_text = unicode.format_table(rows, [:left, :right, :right, :left, :left])
   var text = if song.title is some(title) { "{safe(title)}\n" } else { "" }, jumps_made = 0
   for step, row in table_text.lines() {
     if way.jumps.get(jumps_made) is some(jump) and jump.step == step {
@@ -22,7 +29,7 @@ pub fn write(song: Score, way: Route) -> Text {
       text.add("\n")
     }
 
-    text.add("    {row}\n")
+    text.add("    {row.trim_end()}\n")
   }
 
   "{text}{way.summary()}\n"

@@ -4,6 +4,7 @@ import server/scenarios { CommandResult, read_file, run_command, write_file }
 const song = """
   title: Evening
   section: Verse, 16 bars, pages 1-2
+    cue 2: Now the darkness gathers
   :|
   section: Amen, 1 bar, page 2
   """
@@ -12,7 +13,7 @@ const order = """
   Evening
       Verse  1st  16 bars  pp. 1–2
   (1) Repeat - TURN BACK to page 1
-      Verse  2nd  16 bars  pp. 1–2
+      Verse  2nd  16 bars  pp. 1–2  Now the darkness gathers
       Amen   1st    1 bar  p. 2
   33 bars, 1 jump, 1 backward page turn
 

@@ -13,6 +13,7 @@ pub data Pass {
 // Returns every pass that the printed directions call for, in order. At least one isn't cut.
 pub fn list(song: Score) -> List<Pass> {
   var all = number(walk.follow(song.items))
+  check_cues(song, all)
   for cut in song.cuts {
     for index in covered_by(cut, song, all) { all[index].is_cut = true }
     if all.all(pass => pass.is_cut) { fail cut.line.refusal("this leaves nothing to sing") }
@@ -33,6 +34,19 @@ fn number(trail: [Item]) -> List<Pass> {
   }
 
   all
+}
+
+// A cue for a verse that's never reached means that a repeat has been listed too few times.
+fn check_cues(song: Score, all: [Pass]) {
+  var counts = List.filled(song.sections.size, 0)
+  for pass in all { counts[pass.section] += 1 }
+  for index, section in song.sections {
+    for pass, cue in section.cues {
+      if pass is some(wanted) and wanted > counts[index] {
+        fail too_few_passes(cue.line, section.name, counts[index])
+      }
+    }
+  }
 }
 
 fn covered_by(cut: Cut, song: Score, all: [Pass]) -> List<Size> {

@@ -1,8 +1,8 @@
 // Reads the secretary's list, which has one section, mark or setting on each line.
 import unicode
 import ./score {
-  Count, Cut, Goal, Item, Line, Place, Refusal, Return, Score, Section, StatedTotal, Symbol, Times,
-  max_times,
+  Count, Cue, Cut, Goal, Item, Line, Place, Refusal, Return, Score, Section, StatedTotal, Symbol,
+  Times, max_times,
 }
 
 pub fn read(list: Str) -> Score {
@@ -34,6 +34,8 @@ fn Reader.add_line(edit self, line: Line) {
     ["title"] => @set_title(line, value)
     ["section"] => @add_section(line, value)
     ["total"] => @set_total(line, value)
+    ["cue"] => @add_cue(line, none, value)
+    ["cue", number] if parse_count(number) is some(pass) => @add_cue(line, pass, value)
     ["cut"] => @score.cuts.push(read_cut(line, value))
     else => fail line.refusal("this isn't a section, a mark or a setting that I know")
   }
@@ -65,6 +67,14 @@ fn Reader.add_section(edit self, line: Line, value: Str) {
 
   @score.items.push(Item { symbol: :section(@score.sections.size), line })
   @score.sections.push(section)
+}
+
+fn Reader.add_cue(edit self, line: Line, pass: Int?, words: Str) {
+  if @score.sections.is_empty() { fail line.refusal("a cue goes under its section") }
+  if words.is_empty() { fail line.refusal("the cue has no words") }
+  edit section = @score.sections[@score.sections.size - 1]
+  if section.cues.has(pass) { fail line.refusal("{section.name} already has this cue") }
+  section.cues[pass] = Cue { words, line }
 }
 
 fn read_cut(line: Line, value: Str) -> Cut {

@@ -96,3 +96,13 @@ test "a total is a number of bars, given once" {
   expect reason("total: many") == `write a total like "total: 84 bars"`
   expect reason("total: 8 bars\ntotal: 8 bars") == "the song already has a total"
 }
+
+test "a cue is for one pass, or else for all the others" {
+  first = "section: A, 1 bar, page 1\n"
+  section = read(first + "  cue 2: Sing: softly\n  cue: Sing").sections[0]
+  expect section.cue(2) == "Sing: softly"
+  expect section.cue(each(1, 3)) == "Sing"
+  expect reason("cue 1: Sing") == "a cue goes under its section"
+  expect reason(first + "cue 1:") == "the cue has no words"
+  expect reason(first + "cue 1: Sing\ncue 1: Hum") == "A already has this cue"
+}

@@ -19,7 +19,20 @@ pub fn Refusal.message(self) -> Text {
   "line {line.number}, \"{line.text}\": {@reason}"
 }
 
-pub data Section { name: Text, bars: Count, first_page: Count, last_page: Count }
+pub data Cue { words: Text, line: Line }
+
+pub data Section {
+  name: Text,
+  bars: Count,
+  first_page: Count,
+  last_page: Count,
+  cues: Map<Int?, Cue> = Map(),  // by pass, and under none for every other pass
+}
+
+pub fn Section.cue(self, pass: Int) -> Text? {
+  cue = try (@cues.get(pass) else @cues.get(none))
+  cue.words
+}
 
 pub fn Section.pages(self) -> Text {
   if @first_page == @last_page { "p. {@first_page}" } else { "pp. {@first_page}–{@last_page}" }
