@@ -3,26 +3,32 @@ import cli
 import io
 import system
 import ./listing
+import ./picture
 import ./reader
 import ./route
-import ./score { Refusal }
+import ./score { Count, Refusal }
 
 // Draws a song's repeats, endings and jumps as a road map for singers.
 data Options {
-  list: cli.File?,  // the song's sections and marks (standard input if left out)
-  out: cli.File?,   // save to this file, and print nothing
+  list: cli.File?,     // the song's sections and marks (standard input if left out)
+  out: cli.File?,      // save to this file, and print nothing
+  text: Bool,          // list the sung order as text, in place of the SVG
+  columns: Count = 4,  // the most sections in a row
 }
 
-Options is cli.Cli { list as "LIST", out as "-o --out FILE" }
+Options is cli.Cli {
+  list as "LIST", out as "-o --out FILE", columns as "--columns N"
+}
 
 const refused: u8 = 1
 const could_not_read: u8 = 2
 const could_not_write: u8 = 3
 
-fn make(list: [u8]) -> Text {
+fn make(list: [u8], options: Options) -> Text {
   text = list.utf8() else fail Refusal { line: none, reason: "the list isn't saved as UTF-8 text" }
   song = reader.read(text)
-  listing.write(song, route.plan(song))
+  way = route.plan(song)
+  if options.text { listing.write(song, way) } else { picture.draw(song, way, options.columns) }
 }
 
 fn would_overwrite_list(options: Options) -> Bool {
@@ -46,7 +52,7 @@ fn main() -> u8 {
     return cli.report(cli.invalid("roadmap", "--out would overwrite the list"))
   }
 
-  output = make(list) catch refusal { return report(refused, refusal.message()) }
+  output = make(list, options) catch refusal { return report(refused, refusal.message()) }
   io.save_or_print(options.out?.path(), add => add(output)) catch e {
     return report(could_not_write, "{e}")
   }

@@ -25,10 +25,19 @@ fn with_tool(scene: fn()) {
 
 test "prints or saves the order, from a file or standard input" with scenarios {
   with_tool(() => {
-    expect run_command("song") == CommandResult { stdout: order }
-    expect run_command("", input: song) == CommandResult { stdout: order }
-    expect run_command("song -o saved") == CommandResult {}
+    expect run_command("song --text") == CommandResult { stdout: order }
+    expect run_command("--text", input: song) == CommandResult { stdout: order }
+    expect run_command("song --text -o saved") == CommandResult {}
     expect read_file("saved") == order
+  })
+}
+
+test "draws an SVG, in as many columns as it's allowed" with scenarios {
+  with_tool(() => {
+    wide = run_command("song").stdout
+    expect wide.starts_with("<svg ") and wide.ends_with("</svg>\n")
+    expect run_command("song --columns 1").stdout != wide
+    expect run_command("song --columns 0").exit_code == 2
   })
 }
 

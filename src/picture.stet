@@ -1,0 +1,64 @@
+// Puts the road map together as an SVG, for printing.
+import markup
+import ./cards { Card }
+import ./glyphs
+import ./layout { Grid, Layout, column_gap }
+import ./lettering { Block }
+import ./route { Route }
+import ./score { Count, Score }
+
+const units_per_mm = 4
+const margin = 8
+const min_width = 400  // so that the words around a narrow map have room
+
+pub fn draw(song: Score, way: Route, max_columns: Count) -> Text {
+  map = draw_map(cards.deal(song, way), max_columns)
+  width = max(map.width, min_width)
+
+  var page = Block { height: margin + 6 }
+  if song.title is some(title) { page.write(title, :title, column_gap, width - column_gap) }
+  page.write(way.summary(), :strong, column_gap, width - column_gap)
+  page.shapes.push(map.drawing.at(0, page.height))
+  page.height += map.drawing.height
+
+  sheet(song.title else "Road map", page.at(margin, 0), width + 2 * margin, page.height + margin)
+}
+
+fn sheet(title: Str, contents: Html, width: Int, height: Int) -> Text {
+  svg: Html = """
+    <svg xmlns='http://www.w3.org/2000/svg' viewBox='0 0 {width} {height}'
+      width='{width.ceil_div(units_per_mm)}mm' height='{height.ceil_div(units_per_mm)}mm'
+      font-family='Helvetica, Arial, sans-serif'>
+    <title>{title}</title>
+    <rect width='{width}' height='{height}' fill='#fff'/>
+    {contents}</svg>
+
+    """
+  svg.xml()
+}
+
+data DrawnMap { drawing: Block, width: Int }
+
+fn draw_map(deck: [Card], max_columns: Count) -> DrawnMap {
+  grid = layout.fold(deck.size, max_columns)
+  card_width = cards.min_width
+  faces = deck.map(card => card.face(card_width))
+  rows = faces.chunks(grid.columns).map(row => cards.row_heights(row))
+  plan = layout.lay_out(grid, [], card_width, rows.map(row => row.whole))
+
+  var shapes = List<Html>()
+  for index, card in deck {
+    shapes.push(card.draw(faces[index], plan.boxes[index], rows[grid.row(index)].head))
+    if card.reads_on() { shapes += draw_read_on(grid, plan, index) }
+  }
+
+  DrawnMap { drawing: Block { height: plan.height, shapes }, width: plan.width }
+}
+
+// At the end of a row, the music goes on at the start of the next, as it does in the score.
+fn draw_read_on(grid: Grid, plan: Layout, section: Size) -> List<Html> {
+  (box, next) = (plan.boxes[section], plan.boxes[section + 1])
+  leaving = glyphs.read_on(box.x + box.width + column_gap / 2, box.y + box.height / 2)
+  if grid.row(section) == grid.row(section + 1) { return [leaving] }
+  [leaving, glyphs.read_on(next.x - column_gap / 2, next.y + next.height / 2)]
+}
