@@ -1,5 +1,5 @@
 // The map's small pictures. They're drawn as shapes, since few printers have a font with music
-// signs. Each is centered on the point that it's given.
+// signs. Each is centered on the point that it's given, unless it says otherwise.
 import markup
 import ./layout { badge_height }
 import ./lettering { Style, gray, ink, red }
@@ -54,5 +54,16 @@ pub fn badge(text: Str, x: Int, y: Int, color: Str) -> Html {
     <rect x='{x - width / 2}' y='{y - badge_height / 2}' width='{width}' height='{badge_height}'
       rx='{badge_height / 2}' fill='{color}'/>
     {Style.badge.draw(text, x, y, :middle)}
+    """
+}
+
+pub const warning_width = 17
+
+// A triangle with an exclamation mark, which still stands out on a photocopy. It starts at `x`.
+pub fn warning(x: Int, y: Int) -> Html {
+  """
+    <g transform='translate({x + 8} {y})'><path d='M0-7L7 6H-7z' fill='{red}'/>
+    <path d='M0-2.5v4.3M0 3v1.7' stroke='#fff' stroke-width='1.7'/></g>
+
     """
 }

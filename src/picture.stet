@@ -1,5 +1,6 @@
 // Puts the road map together as an SVG, for printing.
 import markup
+import ./arrows { Arrow }
 import ./cards { Card }
 import ./glyphs
 import ./layout { Grid, Layout, column_gap }
@@ -12,7 +13,7 @@ const margin = 8
 const min_width = 400  // so that the words around a narrow map have room
 
 pub fn draw(song: Score, way: Route, max_columns: Count) -> Text {
-  map = draw_map(cards.deal(song, way), max_columns)
+  map = draw_map(cards.deal(song, way), arrows.gather(way.jumps), max_columns)
   width = max(map.width, min_width)
 
   var page = Block { height: margin + 6 }
@@ -39,14 +40,16 @@ fn sheet(title: Str, contents: Html, width: Int, height: Int) -> Text {
 
 data DrawnMap { drawing: Block, width: Int }
 
-fn draw_map(deck: [Card], max_columns: Count) -> DrawnMap {
+fn draw_map(deck: [Card], jump_arrows: [Arrow], max_columns: Count) -> DrawnMap {
   grid = layout.fold(deck.size, max_columns)
-  card_width = cards.min_width
+  requests = jump_arrows.map(arrow => arrow.request())
+  card_width = max(cards.min_width, layout.min_box_width(grid, requests))
   faces = deck.map(card => card.face(card_width))
   rows = faces.chunks(grid.columns).map(row => cards.row_heights(row))
-  plan = layout.lay_out(grid, [], card_width, rows.map(row => row.whole))
+  plan = layout.lay_out(grid, requests, card_width, rows.map(row => row.whole))
 
   var shapes = List<Html>()
+  for index, arrow in jump_arrows { shapes.push(arrow.draw(plan.wires[index])) }
   for index, card in deck {
     shapes.push(card.draw(faces[index], plan.boxes[index], rows[grid.row(index)].head))
     if card.reads_on() { shapes += draw_read_on(grid, plan, index) }
