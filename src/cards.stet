@@ -145,7 +145,7 @@ fn Card.body(self, right: Int) -> Block {
 }
 
 fn write_visit(edit block: Block, visit: Visit, cue: Text?, indent: Int, right: Int) {
-  block.shapes.push("<path d='M{padding} {block.height}H{right}' stroke='#d5d2c8'/>\n")
+  block.shapes.push(glyphs.rule(padding, right, block.height))
   block.height += 2
   y = block.next_line(:cue)
   if visit.pass.is_cut {

@@ -67,3 +67,7 @@ pub fn warning(x: Int, y: Int) -> Html {
 
     """
 }
+
+pub fn rule(left: Int, right: Int, y: Int) -> Html {
+  "<path d='M{left} {y}H{right}' stroke='#d5d2c8'/>\n"
+}

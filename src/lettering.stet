@@ -113,3 +113,8 @@ pub fn Block.at(self, x: Int, y: Int) -> Html {
   if @shapes.is_empty() { return "" }
   "<g transform='translate({x} {y})'>\n{@shapes}</g>\n"
 }
+
+pub fn Block.append(edit self, below: Block) {
+  @shapes.push(below.at(0, @height))
+  @height += below.height
+}

@@ -2,6 +2,7 @@
 import markup
 import ./arrows { Arrow }
 import ./cards { Card }
+import ./directions
 import ./glyphs
 import ./layout { Grid, Layout, column_gap }
 import ./lettering { Block }
@@ -17,10 +18,11 @@ pub fn draw(song: Score, way: Route, max_columns: Count) -> Text {
   width = max(map.width, min_width)
 
   var page = Block { height: margin + 6 }
-  if song.title is some(title) { page.write(title, :title, column_gap, width - column_gap) }
-  page.write(way.summary(), :strong, column_gap, width - column_gap)
-  page.shapes.push(map.drawing.at(0, page.height))
-  page.height += map.drawing.height
+  (left, right) = (column_gap, width - column_gap)
+  if song.title is some(title) { page.write(title, :title, left, right) }
+  page.write(way.summary(), :strong, left, right)
+  page.append(map.drawing)
+  page.append(directions.write(song, way, left, right))
 
   sheet(song.title else "Road map", page.at(margin, 0), width + 2 * margin, page.height + margin)
 }

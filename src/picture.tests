@@ -19,7 +19,7 @@ fn between(text: Str, before: Str, after: Str) -> Str {
 
 fn card_texts(directions: Str) -> List<Text> {
   svg = drawn(shorthand.list(directions))
-  svg.split_text("<g class='card'").list()[1..].map(card => texts(card).join("|"))
+  see_cards(svg).map(card => card.words.join("|"))
 }
 
 test "a card has its marks, its name, and each pass with its cue and the jump that follows it" {
@@ -33,6 +33,18 @@ test "a card has its marks, its name, and each pass with its cue and the jump th
 test "the title and the total are at the top" {
   expect texts(drawn(shorthand.list("title: Rock & Roll; A; B; :|")))[..2]
     == ["Rock &amp; Roll", "6 bars, 1 jump, 1 backward page turn"]
+}
+
+test "the legs are spelled out under the map, with their bars" {
+  svg = drawn(shorthand.list("A; |:; B; :|; C; D; cut: C; cut: A"))
+  expect texts(between(svg, "<g class='directions'", "Read on"))[..9] == [
+    "2 bars", "START", "B (1st)",
+    "2 bars", "1", "Repeat: B (2nd)",
+    "4 bars", "2", "Cut: D",
+  ]
+  turning = texts(drawn(shorthand.list("A; B; D.C.")))
+  expect turning.has("D.C.: A (2nd) › B (2nd)") and turning.has("Turn back to page 1")
+  expect turning.has("Total: 6 bars")
 }
 
 // What follows reads the finished SVG as a singer would, from its shapes and words alone.
@@ -50,7 +62,8 @@ fn pair(text: Str, separator: Str) -> (Int, Int) {
 // The cards, from left to right and from top to bottom.
 fn see_cards(svg: Str) -> List<SeenCard> {
   var seen = List<SeenCard>()
-  for card in svg.split_text("<g class='card'").list()[1..] {
+  for rest in svg.split_text("<g class='card'").list()[1..] {
+    card = rest.cut_text("<g class='directions'").0
     (x, y) = pair(between(card, "translate(", ")"), " ")
     seen.push(SeenCard {
       name: between(between(card, "class='section'", "/text>"), ">", "<"),
