@@ -17,6 +17,11 @@ type Exit = read_on | jump(number: Int, color: Text) | stop
 
 data Visit { pass: Pass, exit: Exit }
 
+// "1st" would be misleading under the bracket of a second ending.
+fn Visit.label(self) -> Text {
+  if @pass.is_only { "once" } else { @pass.ordinal() }
+}
+
 pub data Card {
   section: Section,
   opening: List<Symbol> = [],
@@ -130,13 +135,27 @@ fn Card.head(self, right: Int) -> Block {
   block
 }
 
+fn Card.cue_indent(self) -> Int {
+  padding + 5 + (@visits.map(visit => Style.strong.width(visit.label())).max() else 0)
+}
+
+// The width at which the name and each cue, with a badge after it, would fit on one line.
+pub fn Card.roomy_width(self) -> Int {
+  var width = padding + Style.section.width(@section.name)
+  indent = @cue_indent()
+  for _, cue in @section.cues {
+    width = max(width, indent + Style.cue.width(cue.words) + glyphs.badge_width("END"))
+  }
+
+  width + padding
+}
+
 fn Card.body(self, right: Int) -> Block {
   var block = Block {}
   block.write(@section.name, :section, padding, right)
   block.write("{@section.bars.with_noun("bar")} · {@section.pages()}", :note, padding, right)
   block.height += 3
-  indent =
-    padding + 5 + (@visits.map(visit => Style.strong.width(visit.pass.ordinal())).max() else 0)
+  indent = @cue_indent()
   for visit in @visits {
     write_visit(edit block, visit, @section.cue(visit.pass.number), indent, right)
   }
@@ -149,14 +168,16 @@ fn write_visit(edit block: Block, visit: Visit, cue: Text?, indent: Int, right: 
   block.height += 2
   y = block.next_line(:cue)
   if visit.pass.is_cut {
-    block.shapes.push(Style.note.draw(visit.pass.ordinal(), padding, y))
-    block.shapes.push("<path d='M{padding - 1} {y}H{indent - 5}' stroke='{gray}'/>\n")
+    block.shapes.push(Style.note.draw(visit.label(), padding, y))
+    block.shapes.push(
+      "<path d='M{padding - 1} {y}H{padding + Style.note.width(visit.label())}' stroke='{gray}'/>\n"
+    )
     block.write("cut", :note, indent, right)
     block.height += 2
     return
   }
 
-  block.shapes.push(Style.strong.draw(visit.pass.ordinal(), padding, y))
+  block.shapes.push(Style.strong.draw(visit.label(), padding, y))
   badge: (Text, Str)? = match visit.exit {
     :read_on => none
     :jump(number, color) => ("{number}", color)

@@ -4,15 +4,10 @@ import ./lettering { Block, Style }
 import ./route { Route }
 import ./score { Score }
 
-const key = "Read on from left to right, and take the arrows in number order, once for each number."
-  + " A dashed arrow is a cut."
-
 const gap = 10
 
 pub fn write(song: Score, way: Route, left: Int, right: Int) -> Block {
-  var page = Block {}, pass_counts = List.filled(song.sections.size, 0)
-  for pass in way.passes { pass_counts[pass.section] += 1 }
-
+  var page = Block {}
   badge_width = glyphs.badge_width("START")
   indent = left + badge_width + gap
   words_right = right - Style.strong.width(way.bars.with_noun("bar")) - gap
@@ -21,13 +16,7 @@ pub fn write(song: Score, way: Route, left: Int, right: Int) -> Block {
     for pass in way.leg(number) {
       section = song.sections[pass.section]
       bars += section.bars
-      names.push(
-        if pass_counts[pass.section] > 1 {
-          "{section.name} ({pass.ordinal()})"
-        } else {
-          section.name
-        }
-      )
+      names.push(if pass.is_only { section.name } else { "{section.name} ({pass.ordinal()})" })
     }
 
     rule(edit page, left, right)
@@ -50,8 +39,13 @@ pub fn write(song: Score, way: Route, left: Int, right: Int) -> Block {
 
   rule(edit page, left, right)
   page.write("Total: {way.bars.with_noun("bar")}", :strong, left, right, :end)
-  if not way.jumps.is_empty() { page.write(key, :note, left, right) }
+  if not way.jumps.is_empty() { page.write(key(way), :note, left, right) }
   Block { height: page.height, shapes: ["<g class='directions'>\n{page.shapes}</g>\n"] }
+}
+
+fn key(way: Route) -> Text {
+  cuts = if way.jumps.any(jump => jump.is_cut) { " A dashed arrow is a cut." } else { "" }
+  "Read on from left to right, and take the arrows in number order, once for each number.{cuts}"
 }
 
 fn rule(edit page: Block, left: Int, right: Int) {

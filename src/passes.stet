@@ -7,6 +7,7 @@ pub data Pass {
   section: Size,
   number: Int,  // counted before any cut, so that verse 3 is still verse 3 when verse 2 is cut
   next_mark: Item? = none,  // the first mark that's obeyed on leaving it
+  is_only: Bool = false,  // whether its section has no other pass
   is_cut: Bool = false,
 }
 
@@ -33,6 +34,7 @@ fn number(trail: [Item]) -> List<Pass> {
     }
   }
 
+  for edit pass in all { pass.is_only = counts[pass.section] == 1 }
   all
 }
 

@@ -9,16 +9,16 @@ import ./lettering { Block }
 import ./route { Route }
 import ./score { Count, Score }
 
-const units_per_mm = 4
 const margin = 8
-const min_width = 400  // so that the words around a narrow map have room
+const min_width = 400        // so that the words around a narrow map have room
+const roomy_row_width = 720  // what the cards in a row may spread out to, to keep cues unbroken
 
 pub fn draw(song: Score, way: Route, max_columns: Count) -> Text {
   map = draw_map(cards.deal(song, way), arrows.gather(way.jumps), max_columns)
-  width = max(map.width, min_width)
+  width = max(map.width, map.left + min_width)
 
   var page = Block { height: margin + 6 }
-  (left, right) = (column_gap, width - column_gap)
+  (left, right) = (map.left, width - column_gap)
   if song.title is some(title) { page.write(title, :title, left, right) }
   page.write(way.summary(), :strong, left, right)
   page.append(map.drawing)
@@ -30,7 +30,7 @@ pub fn draw(song: Score, way: Route, max_columns: Count) -> Text {
 fn sheet(title: Str, contents: Html, width: Int, height: Int) -> Text {
   svg: Html = """
     <svg xmlns='http://www.w3.org/2000/svg' viewBox='0 0 {width} {height}'
-      width='{width.ceil_div(units_per_mm)}mm' height='{height.ceil_div(units_per_mm)}mm'
+      width='{millimeters(width)}mm' height='{millimeters(height)}mm'
       font-family='Helvetica, Arial, sans-serif'>
     <title>{title}</title>
     <rect width='{width}' height='{height}' fill='#fff'/>
@@ -40,12 +40,17 @@ fn sheet(title: Str, contents: Html, width: Int, height: Int) -> Text {
   svg.xml()
 }
 
-data DrawnMap { drawing: Block, width: Int }
+// At this scale, four columns fit across A4 or Letter paper.
+fn millimeters(units: Int) -> Int { (units * 6).ceil_div(25) }
+
+data DrawnMap { drawing: Block, width: Int, left: Int }
 
 fn draw_map(deck: [Card], jump_arrows: [Arrow], max_columns: Count) -> DrawnMap {
   grid = layout.fold(deck.size, max_columns)
   requests = jump_arrows.map(arrow => arrow.request())
-  card_width = max(cards.min_width, layout.min_box_width(grid, requests))
+  needed = max(cards.min_width, layout.min_box_width(grid, requests))
+  wanted = deck.map(card => card.roomy_width()).max() else panic("a song has a section")
+  card_width = max(needed, min(wanted, roomy_row_width / grid.columns - column_gap))
   faces = deck.map(card => card.face(card_width))
   rows = faces.chunks(grid.columns).map(row => cards.row_heights(row))
   plan = layout.lay_out(grid, requests, card_width, rows.map(row => row.whole))
@@ -57,7 +62,11 @@ fn draw_map(deck: [Card], jump_arrows: [Arrow], max_columns: Count) -> DrawnMap 
     if card.reads_on() { shapes += draw_read_on(grid, plan, index) }
   }
 
-  DrawnMap { drawing: Block { height: plan.height, shapes }, width: plan.width }
+  DrawnMap {
+    drawing: Block { height: plan.height, shapes },
+    width: plan.width,
+    left: plan.boxes[0].x,
+  }
 }
 
 // At the end of a row, the music goes on at the start of the next, as it does in the score.

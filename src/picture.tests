@@ -25,9 +25,15 @@ fn card_texts(directions: Str) -> List<Text> {
 test "a card has its marks, its name, and each pass with its cue and the jump that follows it" {
   expect card_texts("A; cue 2: Again; To Coda; B; D.C. al Coda; Coda; C; cut: B") == [
     "START|A|1 bar · p. 1|1st|1|2nd|Again|2|To Coda",
-    "B|2 bars · p. 2|1st|cut|D.C. al Coda",
-    "Coda|C|3 bars · p. 3|1st|END",
+    "B|2 bars · p. 2|once|cut|D.C. al Coda",
+    "Coda|C|3 bars · p. 3|once|END",
   ]
+}
+
+test "cards spread out for their cues, but only as far as the paper allows" {
+  list = shorthand.list("A; cue: Now the darkness gathers, stars begin to peep; B; C; D")
+  expect see_cards(drawn(list, 1))[0].words.has("Now the darkness gathers, stars begin to peep")
+  expect number(between(drawn(list, 4), " width='", "mm")) <= 190
 }
 
 test "the title and the total are at the top" {
