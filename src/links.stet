@@ -115,8 +115,23 @@ fn Linker.add_repeat(edit self, end: Size, times: Times, endings: [Size], closer
     start = min(start, target)
   }
 
+  @check_codas_stay_shut(start, end)
   @links.repeats.push(Repeat { start, end, times, endings })
   @open = none
+}
+
+// A return inside a repeat waits for the last time round. If its coda were in there too, the choir
+// would sing straight into it the first time.
+fn Linker.check_codas_stay_shut(self, start: Size, end: Size) {
+  for at in start..end {
+    :go_back(back) = @items[at].symbol else continue
+    some(:coda(number)) = back.goal else continue
+    if @signs.get(:coda(number)) is some(coda) and at < coda < end {
+      fail @items[at].line.refusal(
+        "a repeat runs over this and its Coda, which would come too soon"
+      )
+    }
+  }
 }
 
 fn Linker.target_of_closer(self, at: Size, times: Times) -> Size {

@@ -97,6 +97,15 @@ test "any four marks are refused by name, or else make a sound route" {
       }
 
       accepted += 1
+
+      // The coda is never sung until its jump has been taken.
+      items = reader.read(shorthand.list(directions)).items
+      if items.find_where(item => item.symbol is :coda(_)) is some(at) {
+        coda = items[..at].count(item => item.symbol is :section(_))
+        first = way.sung.find_where(pass => pass.section == coda)
+        expect way.jumps.any(jump => jump.step == first and jump.reason() == "To Coda")
+      }
+
       reasons = way.jumps.map(jump => jump.reason())
       if reasons.find("To Coda") is some(at) {
         expect reasons[..at].any(reason => reason.contains("al Coda"))

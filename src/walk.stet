@@ -1,6 +1,6 @@
 // Follows the printed directions from the top of the score, as a singer would.
 import ./links { Links }
-import ./score { Goal, Item, Return }
+import ./score { Goal, Item, Return, Symbol }
 
 const never_ends = "so the song never reaches an ending"
 
@@ -18,7 +18,7 @@ pub fn follow(items: [Item]) -> List<Item> {
 
   linked = links.link(items)
   trail = walk(items, linked)
-  check_all_used(items, linked, trail)
+  check_all_used(items, trail)
   trail
 }
 
@@ -176,19 +176,27 @@ fn Singer.take_coda(edit self, item: Item, items: [Item], linked: Links) {
 }
 
 // Something that's never used is nearly always a slip in the list, which would give a wrong map.
-fn check_all_used(items: [Item], linked: Links, trail: [Item]) {
+fn check_all_used(items: [Item], trail: [Item]) {
   used_lines = Set.of(trail.map(item => item.line.number))
-  targets = Set.of(linked.targets.values())
+  signs_used = Set.of(items.filter_map(item => sign_jumped_to(item.symbol)))
   for at, item in items {
     if used_lines.has(item.line.number) { continue }
     reason = match item.symbol {
       :section(_) | :go_back(_) => "the directions never lead to this"
       :to_coda(_) => "no return \"al Coda\" activates this jump"
       :fine if at + 1 < items.size => "no return \"al Fine\" stops here"
-      :segno(_) | :coda(_) if not targets.has(at) => "no mark jumps here"
+      :segno(_) | :coda(_) if not signs_used.has(item.symbol) => "no mark jumps here"
       :fine | :segno(_) | :coda(_) | :repeat_start | :repeat_end(_) | :ending(_) => continue
     }
 
     fail item.line.refusal(reason)
+  }
+}
+
+fn sign_jumped_to(symbol: Symbol) -> Symbol? {
+  match symbol {
+    :to_coda(number) => :coda(number)
+    :go_back(back) => :segno(try back.segno)
+    else => none
   }
 }

@@ -114,10 +114,17 @@ test "a mark or a section that's never used is named" {
   expect order("A; Fine; B; D.C.") == `line 2, "Fine": no return "al Fine" stops here`
   expect order("A; To Coda; B; D.C.; Coda; C")
     == `line 2, "To Coda": no return "al Coda" activates this jump`
+  expect order("Coda; A; D.C.") == `line 1, "Coda": no mark jumps here`
   expect order("A; Segno; B") == `line 2, "Segno": no mark jumps here`
   expect order("A; Fine; B; D.C. al Fine; C")
     == `line 5, "section: C, 3 bars, page 3": the directions never lead to this`
   expect order("A; Fine; B; D.C. al Fine; D.C.")
     == `line 5, "D.C.": the directions never lead to this`
   expect order("Segno; A; Segno; B; D.S.") == `line 3, "Segno": this mark is already on line 1`
+}
+
+test "a repeat can't lead into the coda before its return" {
+  expect order("A; To Coda; B; D.C. al Coda; Coda; C; :|")
+    == `line 4, "D.C. al Coda": a repeat runs over this and its Coda, which would come too soon`
+  expect order("A; To Coda; B; D.C. al Coda; |:; Coda; C; :|") == "ABACC"
 }
