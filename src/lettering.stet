@@ -21,10 +21,16 @@ pub table Style | size: Int | is_bold: Bool | is_italic: Bool | color: Str {
 
 pub fn Style.line_height(self) -> Int { @size * 3 / 2 - 1 }
 
-pub fn Style.width(self, text: Str) -> Int {
+pub fn Style.width(self, text: Str) -> Int { @scale(text_width(text)) }
+
+fn Style.scale(self, hundredths: Int) -> Int {
+  (hundredths * @size * if @is_bold { 110 } else { 100 }).ceil_div(100 * 100)
+}
+
+fn text_width(text: Str) -> Int {
   var hundredths = 0
   for c in text.chars { hundredths += char_width(c) }
-  (hundredths * @size * if @is_bold { 110 } else { 100 }).ceil_div(100 * 100)
+  hundredths
 }
 
 // In hundredths of the font's size.
@@ -46,22 +52,22 @@ fn char_width(c: Char) -> Int {
 
 // Breaks at spaces, and inside a word only if it's too long for a line of its own.
 pub fn Style.wrap(self, text: Str, width: Int) -> List<Text> {
-  var lines = List<Text>(), line = ""
+  var lines = List<Text>(), line = "", used = 0
   for word in text.words() {
-    if not line.is_empty() {
-      if @width("{line} {word}") <= width {
-        line.add(" ")
+    for index, letter in unicode.graphemes(word).list() {
+      // A word's first letter only joins a line that has room for a space and the whole word.
+      space = if index == 0 and not line.is_empty() { " " } else { "" }
+      needed = text_width(space) + text_width(if index == 0 { word } else { letter })
+      if line.is_empty() or @scale(used + needed) <= width {
+        line.add(space)
+        used += text_width(space)
       } else {
         lines.push(replace(edit line, ""))
-      }
-    }
-
-    for letter in unicode.graphemes(word) {
-      if not line.is_empty() and @width(line + letter) > width {
-        lines.push(replace(edit line, ""))
+        used = 0
       }
 
       line.add(letter)
+      used += text_width(letter)
     }
   }
 

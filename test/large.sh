@@ -1,0 +1,22 @@
+#!/bin/sh
+# Maps songs far larger than any real one, to catch work that grows faster than the map does.
+set -eu
+
+# Two thousand movements, each with a repeat, a cut, a return and a coda: 30 bars in each.
+awk 'BEGIN { for (n = 1; n <= 2000; n++) {
+  print "Segno " n "\n|:\nsection: V" n ", 8 bars, page " n "\n:|\nTo Coda " n
+  print "section: B" n ", 4 bars, page " n "\nD.S. " n " al Coda " n " with repeats\nCoda " n
+  print "section: C" n ", 2 bars, page " n "\ncut: V" n ", pass 2"
+} }' > movements.txt
+timeout 60 "$PROGRAM" movements.txt -o movements.svg
+grep -qF 'Total: 60,000 bars' movements.svg
+
+# The longest repeat that's allowed, sung twice.
+printf 'section: Chant, 1 bar, page 1\n:| 999 times\nD.C. with repeats\n' > chant.txt
+timeout 60 "$PROGRAM" chant.txt -o chant.svg
+grep -qF '1,998 bars, 1,997 jumps' chant.svg
+
+# Every section goes back to the top, which makes a very wide map with very long lines under it.
+awk 'BEGIN { for (n = 1; n <= 500; n++) print "section: V" n ", 1 bar, page " n "\nD.C." }' > wide.txt
+timeout 60 "$PROGRAM" wide.txt -o wide.svg
+grep -qF 'Total: 125,750 bars' wide.svg
