@@ -67,3 +67,44 @@ test "files that can't be read or written" with scenarios {
       == CommandResult { exit_code: 1, stderr: "roadmap: the list isn't saved as UTF-8 text\n" }
   })
 }
+
+const harbour_lights: [u8] = embed "../examples/harbour-lights.txt"
+const hymn: [u8] = embed "../examples/hymn.txt"
+
+test "the examples" with scenarios {
+  with_tool(() => {
+    write_file("harbour", harbour_lights)
+    expect run_command("harbour --text").stdout
+      .ends_with("74 bars, 5 jumps, 2 backward page turns\n")
+    write_file("hymn", hymn)
+    expect run_command("hymn --text").stdout.ends_with("34 bars, 3 jumps, 0 backward page turns\n")
+  })
+}
+
+type Slip = drop(u8) | double(u8) | move(u8, u8) | mistype(u8, u8, u8)
+type Slips = List<Slip> where it.size <= 3
+
+test "a list with slips in it is drawn or refused, and never crashes" (slips: Slips) {
+  // The stated total is left out, since it would refuse most slips before they're drawn.
+  var lines = harbour_lights.split('\n')
+    .filter(line => not line.is_empty() and not line.starts_with("total"))
+    .map(line => concat([line, "\n"]))
+  for slip in slips {
+    match slip {
+      :drop(at) => _ = lines.remove(Int(at) % lines.size)
+      :double(at) => lines.push(lines[Int(at) % lines.size])
+      :move(from, to) => {
+        line = lines.remove(Int(from) % lines.size)
+        lines.insert(Int(to) % lines.size, line)
+      }
+      :mistype(at, column, byte) => {
+        edit line = lines[Int(at) % lines.size]
+        line[Int(column) % line.size] = byte
+      }
+    }
+  }
+
+  options = Options { list: none, out: none, text: false }
+  svg = make(lines.flat_map(line => line), options) catch _ { return }
+  expect svg.contains(">END</text>")
+}
