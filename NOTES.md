@@ -18,3 +18,20 @@
 5. I'm warned of every backward page turn, and of no other.
 6. I sing nothing that the conductor cut, and lose nothing else.
 7. I can trace every arrow: none runs through a section, along another arrow or over a number.
+
+## Other rules
+- A cut removes passes from the order that the printed marks give, and the marks stay in force. So
+  cutting a bridge doesn't cut the D.S. at its end, and a cut may lead straight to the coda.
+- Passes are numbered before cuts: verse 3 is still the 3rd when verse 2 is cut.
+- A cut's stretch has to name its first pass if that section has several. Its end, with no pass, is
+  the next time that section comes. Cuts may overlap, but can't leave nothing to sing.
+- Each return is taken once, unless it closes an ending, when it's taken as often as that ending.
+- A return, a To Coda or a Fine inside a repeat waits for the last time round.
+- A bare D.C. or D.S. doesn't stop at a Fine or take a To Coda. The list has to say "al Fine" or "al Coda".
+- Anything that's never used is refused as a likely slip: a section, a return, a sign, a To Coda, a
+  Fine (unless it ends the list), or a cue for a pass that doesn't exist.
+- A Coda has to come after its return, and no repeat may run over both.
+- Repeats can't be nested, and an ending that goes back can hold only sections.
+- Pages can't go down from one section to the next. Names are compared without regard to case.
+- Jumps that take the same way share one arrow, which has all of their numbers.
+- A refused list leaves the output file as it was, and the list itself is never overwritten.
