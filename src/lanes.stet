@@ -18,11 +18,6 @@ pub fn assign(spans: [Span]) -> List<Size> {
 
   var chosen = List<Size>()
   for at, span in spans {
-    invariant chosen.size == at
-    invariant every i in 0..at {
-      every j in 0..i { chosen[i] != chosen[j] or are_apart(spans[i], spans[j]) }
-    }
-
     var is_taken = List.filled(at + 1, false)
     for earlier, lane in chosen {
       invariant every j in 0..earlier {

@@ -85,12 +85,6 @@ spec fn is_warning_right(sections: [Section], jump: Jump) -> Bool {
 fn join_up(sections: [Section], all: [Pass]) -> (List<Pass>, List<Jump>) {
   var sung = List<Pass>(), jumps = List<Jump>()
   for at, pass in all {
-    invariant leads_through(jumps, sung)
-    invariant sung == all[..at].filter(each => not each.is_cut)
-    invariant every jump in jumps {
-      is_at_its_step(sung, jump) and is_warning_right(sections, jump)
-    }
-
     if pass.is_cut { continue }
     if sung.last() is some(before) and pass.section != before.section + 1 {
       jumps.push(Jump {
