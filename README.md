@@ -52,8 +52,8 @@ Proved, for every list that isn't refused:
 - Reading on from the start and taking the route's jumps in number order gives exactly the sung order.
 - The total is the sum of the sung sections' bars, and equals the list's own total if it has one.
 - A jump carries a page warning exactly when it lands on an earlier page than it leaves.
-- In following the printed marks, a To Coda or a Fine is only obeyed while the return that
-  activates it is waiting for it, and no return is left waiting at the end.
+- Among the printed marks that the route obeys, each To Coda or Fine comes after the return that
+  activates it, and each return "al Coda" or "al Fine" is followed by its To Coda or Fine.
 - Arrows that are given the same lane in a gap don't overlap there.
 
 It's also proved that following the marks never goes on forever, whatever the list says.
