@@ -58,8 +58,9 @@ Proved, for every list that isn't refused:
 
 It's also proved that following the marks never goes on forever, whatever the list says.
 
-Only tested: reading the list, where each mark jumps to, which passes a cut covers, which mark a
-refusal names, and all of the drawing. The tests make up songs from their musical form, follow the
-arrows in the finished SVG, and compare the order, the total and the warnings with what the form
-gives. They also check that no arrow runs through a card, along another arrow or over a number.
-Text widths are estimated for Helvetica and Arial, so a much wider font could overrun a card.
+Only tested: reading the list, that a sound list is accepted, where each mark jumps to, which passes
+a cut covers, which mark a refusal names, and all of the drawing. The tests make up songs from their
+musical form, follow the arrows in the finished SVG, and compare the order, the total and the
+warnings with what the form gives. They also check that no arrow runs through a card, along another
+arrow or over a number. Text widths are estimated for Helvetica and Arial, so a much wider font
+could overrun a card.
