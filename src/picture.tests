@@ -152,6 +152,6 @@ test "following the drawn arrows gives the sung order, the total and each backwa
     }
   }
 
-  expect order == song.sung.map(((section, _)) => section)
+  expect order == song.sung().map(pass => pass.section)
   expect texts(svg)[0].starts_with("{bars.with_commas()} bars, ")
 }

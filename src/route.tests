@@ -53,11 +53,13 @@ test "the total counts what's sung, and has to match the one that's stated" {
 test "a made-up song is sung in the order that its form gives" (sketch: songs.Sketch) {
   song = songs.compose(sketch)
   way = plan(reader.read(song.list()))
-  expect way.sung.map(pass => (pass.section, pass.number)) == song.sung
-  expect way.bars == song.sung.sum(((section, _)) => song.sections[section].bars)
-  for step in 1..song.sung.size {
-    from = song.sections[song.sung[step - 1].0].last_page
-    to = song.sections[song.sung[step].0].first_page
+  sung = song.sung()
+  expect way.sung.map(pass => (pass.section, pass.number))
+    == sung.map(pass => (pass.section, pass.number))
+  expect way.bars == sung.sum(pass => song.sections[pass.section].bars)
+  for step in 1..sung.size {
+    from = song.sections[sung[step - 1].section].last_page
+    to = song.sections[sung[step].section].first_page
     warning = way.jumps.first_where(jump => jump.step == step)?.back_to_page
     expect warning == if to < from { to } else { none }
   }

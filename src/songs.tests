@@ -32,12 +32,17 @@ data Movement {
 type Form = no_return | plain_return | al_coda | al_fine
 type Movements = List<Movement> where it.size <= 2
 
+// The numbers pick passes from the printed order, and the cut's words are worked out from those.
+type Cut = whole_section(u8) | stretch(start: u8, length: u8)
+type Cuts = List<Cut> where it.size <= 3
+
 pub data Sketch {
   first: Movement,
   more: Movements,
   page_turns: u32,       // its bits say where the pages turn
   cut_bits: (u32, u32),  // a pass is cut where both have its bit
-  is_terse: Bool,        // whether the list leaves out what goes without saying
+  cuts: Cuts,
+  is_terse: Bool,  // whether the list leaves out what goes without saying
 }
 
 pub data Printed {
@@ -49,11 +54,11 @@ pub data Printed {
   closing: List<Text> = [],  // the marks after it
 }
 
-pub data Song {
-  lines: List<Text> = [],
-  sections: List<Printed> = [],
-  sung: List<(Size, Int)> = [],  // each section, and which pass through it this is
-}
+pub data Pass { section: Size, number: Int, is_only: Bool, is_cut: Bool = false }
+
+pub data Song { lines: List<Text>, sections: List<Printed>, passes: List<Pass> }
+
+pub fn Song.sung(self) -> List<Pass> { @passes.filter(pass => not pass.is_cut) }
 
 pub fn Song.list(self) -> Text { @lines.join("\n") }
 
@@ -65,20 +70,60 @@ pub fn compose(sketch: Sketch) -> Song {
     if movement.form == :al_fine { break }
   }
 
-  var song = Song { sections: composer.sections }
-  song.lines = song.sections.flat_map(section => section.lines())
-  for at, section in order {
-    pass = order[..at + 1].count(each => each == section)
-    is_last_left = at + 1 == order.size and song.sung.is_empty()
-    if has_bit(sketch.cut_bits.0 & sketch.cut_bits.1, at) and not is_last_left {
-      song.lines.push("cut: {song.sections[section].name}, pass {pass}")
-    } else {
-      song.sung.push((section, pass))
+  var song = Song {
+    lines: composer.sections.flat_map(section => section.lines()),
+    sections: composer.sections,
+    passes: List.filled_by(order.size, at => Pass {
+      section: order[at],
+      number: order[..at + 1].count(each => each == order[at]),
+      is_only: order.count(each => each == order[at]) == 1,
+    }),
+  }
+
+  for cut in sketch.cuts {
+    match cut {
+      :whole_section(pick) => song.cut_section(Int(pick) % song.sections.size)
+      :stretch(start, length) => {
+        first = Int(start) % order.size
+        song.cut_stretch(first, first + Int(length) % (order.size - first), sketch.is_terse)
+      }
+    }
+  }
+
+  for at in 0..order.size {
+    if has_bit(sketch.cut_bits.0 & sketch.cut_bits.1, at) {
+      song.add_cut(song.place(at), index => index == at)
     }
   }
 
   song
 }
+
+// Does nothing if the cut would leave nothing to sing.
+fn Song.add_cut(edit self, words: Str, covers: fn(Size) -> Bool) {
+  if every at, pass in @passes { pass.is_cut or covers(at) } { return }
+  for at in 0..@passes.size {
+    if covers(at) { @passes[at].is_cut = true }
+  }
+
+  // A cut can go anywhere in the list.
+  @lines.insert(@passes.count(pass => pass.is_cut) * 7 % (@lines.size + 1), "cut: {words}")
+}
+
+fn Song.cut_section(edit self, section: Size) {
+  order = @passes.map(pass => pass.section)
+  @add_cut(@sections[section].name.upper_ascii(), at => order[at] == section)
+}
+
+fn Song.cut_stretch(edit self, first: Size, last: Size, is_terse: Bool) {
+  is_next_time = @passes[first..last].all(pass => pass.section != @passes[last].section)
+  from = if is_terse and @passes[first].is_only { @name(first) } else { @place(first) }
+  through = if is_terse and is_next_time { @name(last) } else { @place(last) }
+  @add_cut("{from}, through {through}", at => first <= at <= last)
+}
+
+fn Song.name(self, at: Size) -> Text { @sections[@passes[at].section].name }
+fn Song.place(self, at: Size) -> Text { "{@name(at)}, pass {@passes[at].number}" }
 
 fn Printed.lines(self) -> List<Text> {
   @opening + ["section: {@name}, {@bars} bars, pages {@first_page}-{@last_page}"] + @closing
