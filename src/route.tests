@@ -1,3 +1,4 @@
+import ./model
 import ./reader
 import ./shorthand
 import ./songs
@@ -65,6 +66,28 @@ test "a made-up song is sung in the order that its form gives" (sketch: songs.Sk
   }
 }
 
+// Checks that the list is sung as the model sings it, or else that the refusal names one of the
+// model's faults, by both its mark and its reason. Returns none if it's refused.
+fn planned_as_modeled(directions: Str) -> Route? {
+  song = reader.read(shorthand.list(directions))
+  var order = List<Size>(), faults = List<model.Fault>()
+  { order = model.sing(song.items.map(item => item.symbol)) } catch found { faults = found.list }
+  way = plan(song) catch refusal {
+    is_fair = faults.any(
+      fault => refusal.line == song.items[fault.at].line and refusal.reason.contains(fault.words)
+    )
+    if not is_fair {
+      panic("{directions} gave {refusal.message()}, but its faults are {faults}")
+    }
+
+    return none
+  }
+
+  expect (directions, faults) == (directions, [])
+  expect (directions, way.sung.map(pass => pass.section)) == (directions, order)
+  way
+}
+
 const marks: List<Text> = [
   "|:",
   ":|",
@@ -82,7 +105,7 @@ const marks: List<Text> = [
 ]
 
 // Most of these are nonsense. The rest have to keep the rules, however odd they are.
-test "any four marks are refused by name, or else make a sound route" {
+test "any four marks are refused by the mark at fault, or else make a sound route" {
   set_time_limit(120s)
   var accepted = 0
   for choice in 0..marks.size.pow(4) {
@@ -93,11 +116,7 @@ test "any four marks are refused by name, or else make a sound route" {
       "{a}; A; {b}; B; {c}; {d}; C",
       "A; {a}; B; {b}; {c}; C; {d}",
     ] {
-      way = planned(directions) catch refusal {
-        expect refusal.line is not none
-        continue
-      }
-
+      way = planned_as_modeled(directions) else continue
       accepted += 1
 
       // The coda is never sung until its jump has been taken.
