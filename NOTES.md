@@ -31,6 +31,8 @@
 - Anything that's never used is refused as a likely slip: a section, a return, a sign, a To Coda, a
   Fine (unless it ends the list), or a cue for a pass that doesn't exist.
 - A Coda has to come after its return, and no repeat may run over both.
+- A coda runs from its mark to the next Coda. A list that would reach any of it before its return,
+  as by reading on from another coda, is refused.
 - Repeats can't be nested, and an ending that goes back can hold only sections.
 - Pages can't go down from one section to the next. Names are compared without regard to case.
 - Jumps that take the same way share one arrow, which has all of their numbers.

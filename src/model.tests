@@ -11,10 +11,11 @@ pub data Faults { list: List<Fault> }
 // Returns the sections in the order that they're sung, or fails with the faults.
 pub fn sing(marks: [Symbol]) -> List<Size> {
   repeats = find_repeats(marks)
-  refuse(misplaced(marks) + unpaired(marks, repeats))
-  refuse(repeats.flat_map(repeat => repeat.overruns(marks)))
+  overruns = repeats.flat_map(repeat => repeat.overruns(marks))
+  refuse(misplaced(marks) + unpaired(marks, repeats) + overruns)
   obeyed = follow(marks, repeats)
   refuse(unused(marks, obeyed))
+  refuse(early_codas(marks, obeyed))
   obeyed.filter_map(at => if marks[at] is :section(section) { section } else { none })
 }
 
@@ -124,7 +125,8 @@ fn unpaired(marks: [Symbol], repeats: [Repeat]) -> List<Fault> {
   faults
 }
 
-fn place_of(marks: [Symbol], sign: Symbol) -> Size { marks.find(sign) else panic("it's missing") }
+// A sign that's missing counts as past the end, so that no repeat starts from it.
+fn place_of(marks: [Symbol], sign: Symbol) -> Size { marks.find(sign) else marks.size }
 
 fn return_target(marks: [Symbol], at: Size) -> Size {
   :go_back(back) = marks[at] else panic("it isn't a return")
@@ -227,6 +229,19 @@ fn unused(marks: [Symbol], obeyed: [Size]) -> List<Fault> {
     }
 
     blame(edit faults, at, "no mark jumps here", is_ignored)
+  }
+
+  faults
+}
+
+fn early_codas(marks: [Symbol], obeyed: [Size]) -> List<Fault> {
+  var faults = List<Fault>()
+  for step, at in obeyed {
+    if marks[at] is not :section(_) { continue }
+    coda = marks[..at].find_last_where(mark => mark is :coda(_)) else continue
+    :coda(number) = marks[coda] else panic("it's a Coda")
+    is_early = obeyed[..step].all(earlier => goal_of(marks[earlier]) != :to_coda(number))
+    blame(edit faults, coda, "sung before the return", is_early)
   }
 
   faults

@@ -2,6 +2,7 @@ import ./model
 import ./reader
 import ./shorthand
 import ./songs
+import ./tangles
 
 fn planned(directions: Str) -> Route { plan(reader.read(shorthand.list(directions))) }
 
@@ -83,8 +84,11 @@ fn planned_as_modeled(directions: Str) -> Route? {
     return none
   }
 
-  expect (directions, faults) == (directions, [])
-  expect (directions, way.sung.map(pass => pass.section)) == (directions, order)
+  sung = way.sung.map(pass => pass.section)
+  if sung != order {
+    panic("{directions} gave {sung}, and not {order} or one of {faults}")
+  }
+
   way
 }
 
@@ -135,4 +139,45 @@ test "any four marks are refused by the mark at fault, or else make a sound rout
   }
 
   expect accepted > 100
+}
+
+// Goes by what the singer is told, and not by the model.
+fn is_coda_too_soon(song: Score, way: Route) -> Bool {
+  var coda: Count? = none
+  for item in song.items {
+    if item.symbol is :coda(number) { coda = number }
+    (:section(section), some(number)) = (item.symbol, coda) else continue
+    first = way.sung.find_where(pass => pass.section == section) else continue
+    is_activated = way.jumps.any(jump => {
+      jump.step <= first
+        and jump.mark?.symbol is some(:go_back(back))
+        and back.goal == :coda(number)
+    })
+
+    if not is_activated { return true }
+  }
+
+  false
+}
+
+test "tangled lists are refused by the mark at fault, or else keep each coda for its return" {
+  set_time_limit(120s)
+  var accepted = 0, with_two_codas = 0
+  for seed in 0..60_000 {
+    directions = tangles.make(seed)
+    way = planned_as_modeled(directions) else continue
+    accepted += 1
+    if directions.count("; Coda") > 1 { with_two_codas += 1 }
+    if is_coda_too_soon(reader.read(shorthand.list(directions)), way) {
+      panic("{directions} sings a coda before its return")
+    }
+
+    // A cut takes out its own section and no other, whichever marks that holds.
+    cut = seed % 3
+    left = way.sung.filter(pass => pass.section != cut).map(pass => (pass.section, pass.number))
+    with_cut = planned("{directions}; cut: {["A", "B", "C"][cut]}")
+    expect with_cut.sung.map(pass => (pass.section, pass.number)) == left
+  }
+
+  expect accepted > 10_000 and with_two_codas > 500
 }

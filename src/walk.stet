@@ -1,6 +1,6 @@
 // Follows the printed directions from the top of the score, as a singer would.
 import ./links { Links }
-import ./score { Goal, Item, Return, Symbol }
+import ./score { Count, Goal, Item, Return, Symbol }
 
 const never_ends = "so the song never reaches an ending"
 
@@ -19,6 +19,7 @@ pub fn follow(items: [Item]) -> List<Item> {
   linked = links.link(items)
   trail = walk(items, linked)
   check_all_used(items, trail)
+  check_codas_wait(items, trail)
   trail
 }
 
@@ -198,5 +199,27 @@ fn sign_jumped_to(symbol: Symbol) -> Symbol? {
     :to_coda(number) => :coda(number)
     :go_back(back) => :segno(try back.segno)
     else => none
+  }
+}
+
+// A coda runs from its mark to the next Coda. With two of them, the choir could read on or go back
+// from one into the other before that one's return has been taken.
+fn check_codas_wait(items: [Item], trail: [Item]) {
+  var first_sung = Map<Size, Size>(), first_return = Map<Count, Size>()
+  for step, item in trail {
+    if item.symbol is :section(section) { _ = first_sung.get_or_insert(section, step) }
+    if item.symbol is :go_back(back) and back.goal is some(:coda(number)) {
+      _ = first_return.get_or_insert(number, step)
+    }
+  }
+
+  var coda: (Count, Size)? = none
+  for at, item in items {
+    if item.symbol is :coda(number) { coda = (number, at) }
+    :section(section) = item.symbol else continue
+    (number, mark) = coda else continue
+    sung = first_sung.get(section) else continue
+    if first_return.get(number) is some(taken) and taken < sung { continue }
+    fail items[mark].line.refusal("this coda would be sung before the return that leads to it")
   }
 }

@@ -128,3 +128,13 @@ test "a repeat can't lead into the coda before its return" {
     == `line 4, "D.C. al Coda": a repeat runs over this and its Coda, which would come too soon`
   expect order("A; To Coda; B; D.C. al Coda; |:; Coda; C; :|") == "ABACC"
 }
+
+test "one coda can't lead into another before that one's return" {
+  too_soon = "this coda would be sung before the return that leads to it"
+  returns = "A; To Coda; B; D.C. al Coda; C; To Coda 2; D.C. al Coda 2"
+  expect order("{returns}; Coda; D; Coda 2; E; D.C.") == `line 10, "Coda 2": ` + too_soon
+  expect order("{returns}; Coda 2; D; |:; E; Coda; F; :|; D.C.") == `line 8, "Coda 2": ` + too_soon
+
+  // It's no fault to jump over a coda, or to read on into one whose return has been taken.
+  expect order("{returns}; Coda 2; D; Coda; E; D.C.") == "ABAEABCABCDE"
+}
