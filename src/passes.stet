@@ -13,6 +13,10 @@ pub data Pass {
 
 // Returns every pass that the printed directions call for, in order. At least one isn't cut.
 pub fn list(song: Score) -> List<Pass> {
+  claim if succeeds {
+    walk.follow(song.items) returns trail and are_passes_of(trail, result)
+  }
+
   var all = number(walk.follow(song.items))
   check_cues(song, all)
   for cut in song.cuts {
@@ -23,7 +27,20 @@ pub fn list(song: Score) -> List<Pass> {
   all
 }
 
+spec fn sections_in(trail: [Item]) -> List<Int> {
+  last = trail.last() else return []
+  before = sections_in(trail[..trail.size - 1])
+  if last.symbol is :section(section) { before + [section] } else { before }
+}
+
+pub spec fn are_passes_of(trail: [Item], all: [Pass]) -> Bool {
+  all.size == sections_in(trail).size
+    and every at, pass in all { pass.section == sections_in(trail)[at] }
+}
+
 fn number(trail: [Item]) -> List<Pass> {
+  claim are_passes_of(trail, result)
+
   var all = List<Pass>(), counts = Map<Size, Int>()
   for item in trail {
     if item.symbol is :section(section) {

@@ -1,6 +1,7 @@
 // Turns the passes into what a singer follows: a start, numbered jumps and an end.
 import ./passes { Pass }
 import ./score { Count, Item, Refusal, Score, Section }
+import ./walk
 
 pub data Jump {
   from: Size,    // the section that it leaves at the end of
@@ -22,6 +23,13 @@ pub fn plan(song: Score) -> Route {
   claim if succeeds { leads_through(result.jumps, result.sung) }
   claim if succeeds {
     every jump in result.jumps { is_at_its_step(result.sung, jump) }
+  }
+
+  // What's sung is the trail's sections, less the cuts, so no coda is sung before its return.
+  claim if succeeds {
+    walk.follow(song.items) returns trail
+      and passes.are_passes_of(trail, result.passes)
+      and walk.do_codas_wait(song.items, trail)
   }
 
   claim if succeeds { result.sung == result.passes.filter(pass => not pass.is_cut) }

@@ -16,6 +16,9 @@ pub fn follow(items: [Item]) -> List<Item> {
   // No trail is given out that ends with a return still looking for its Fine or its coda.
   claim if succeeds { awaited(result) is none }
 
+  // Nor does the choir come to a coda's sections in any other way before that return.
+  claim if succeeds { do_codas_wait(items, result) }
+
   linked = links.link(items)
   trail = walk(items, linked)
   check_all_used(items, trail)
@@ -41,6 +44,32 @@ spec fn is_each_activated(trail: [Item]) -> Bool {
     :fine => awaited(before) is some(:fine)
     :go_back(back) => back.goal is none or awaited(before) is none
     else => true
+  }
+}
+
+// The number of the last Coda mark in this much of the score.
+spec fn last_coda(items: [Item]) -> Count? {
+  last = items.last() else return none
+  if last.symbol is :coda(number) { number } else { last_coda(items[..items.size - 1]) }
+}
+
+spec fn is_return_to(item: Item, coda: Count) -> Bool {
+  item.symbol is :go_back(back) and back.goal is some(:coda(number)) and number == coda
+}
+
+spec fn waits_for_return(trail: [Item], section: Size, coda: Count) -> Bool {
+  every step, item in trail {
+    if item.symbol is :section(sung) and sung == section {
+      any earlier in 0..step { is_return_to(trail[earlier], coda) }
+    }
+  }
+}
+
+pub spec fn do_codas_wait(items: [Item], trail: [Item]) -> Bool {
+  every at, item in items {
+    if item.symbol is :section(section) and last_coda(items[..at]) is some(coda) {
+      waits_for_return(trail, section, coda)
+    }
   }
 }
 
@@ -205,8 +234,21 @@ fn sign_jumped_to(symbol: Symbol) -> Symbol? {
 // A coda runs from its mark to the next Coda. With two of them, the choir could read on or go back
 // from one into the other before that one's return has been taken.
 fn check_codas_wait(items: [Item], trail: [Item]) {
+  claim if succeeds { do_codas_wait(items, trail) }
+
   var first_sung = Map<Size, Size>(), first_return = Map<Count, Size>()
   for step, item in trail {
+    invariant every earlier in 0..step {
+      if trail[earlier].symbol is :section(section) {
+        first_sung.get(section) is some(first) and first <= earlier
+      }
+    }
+
+    invariant every _, first in first_sung { first < step }
+    invariant every number, taken in first_return {
+      taken < step and is_return_to(trail[taken], number)
+    }
+
     if item.symbol is :section(section) { _ = first_sung.get_or_insert(section, step) }
     if item.symbol is :go_back(back) and back.goal is some(:coda(number)) {
       _ = first_return.get_or_insert(number, step)
@@ -215,6 +257,14 @@ fn check_codas_wait(items: [Item], trail: [Item]) {
 
   var coda: (Count, Size)? = none
   for at, item in items {
+    invariant last_coda(items[..at]) == if coda is some((number, _)) { number } else { none }
+    invariant every earlier in 0..at {
+      if items[earlier].symbol is :section(section)
+          and last_coda(items[..earlier]) is some(number) {
+        waits_for_return(trail, section, number)
+      }
+    }
+
     if item.symbol is :coda(number) { coda = (number, at) }
     :section(section) = item.symbol else continue
     (number, mark) = coda else continue
