@@ -13,14 +13,26 @@ pub data Pass {
 
 // Returns every pass that the printed directions call for, in order. At least one isn't cut.
 pub fn list(song: Score) -> List<Pass> {
+  proved require score.are_names_distinct(song.sections)
+  claim if succeeds { are_numbered(result) and are_cuts_right(song, result) }
   claim if succeeds {
     walk.follow(song.items) returns trail and are_passes_of(trail, result)
   }
 
   var all = number(walk.follow(song.items))
   check_cues(song, all)
-  for cut in song.cuts {
-    for index in covered_by(cut, song, all) { all[index].is_cut = true }
+  spec uncut = all
+  for done, cut in song.cuts {
+    invariant all.size == uncut.size
+    invariant every at, pass in all {
+      pass.section == uncut[at].section and pass.number == uncut[at].number
+    }
+
+    invariant every at, pass in all {
+      pass.is_cut == any earlier in 0..done { covers(song, song.cuts[earlier], uncut, at) }
+    }
+
+    mark_cut(edit all, cut, song)
     if all.all(pass => pass.is_cut) { fail cut.line.refusal("this leaves nothing to sing") }
   }
 
@@ -38,11 +50,47 @@ pub spec fn are_passes_of(trail: [Item], all: [Pass]) -> Bool {
     and every at, pass in all { pass.section == sections_in(trail)[at] }
 }
 
+// Each pass has the number of times that its section has come so far, cut or not.
+pub spec fn are_numbered(all: [Pass]) -> Bool {
+  every at, pass in all {
+    pass.number == 1 + all[..at].count(each => each.section == pass.section)
+  }
+}
+
+spec fn is_named(song: Score, place: Place, pass: Pass) -> Bool {
+  pass.section < song.sections.size
+    and unicode.name_key(song.sections[pass.section].name) == unicode.name_key(place.name)
+    and (place.pass is none or place.pass == pass.number)
+}
+
+// A pass is in a stretch if that has started, and didn't end at an earlier pass.
+spec fn covers(song: Score, cut: Cut, all: [Pass], at: Int) -> Bool {
+  if not (0 <= at < all.size) { return false }
+  through = cut.through else return is_named(song, cut.from, all[at])
+  any first in 0..=at {
+    is_named(song, cut.from, all[first])
+      and every between in first..at { not is_named(song, through, all[between]) }
+  }
+}
+
+// Nothing that the conductor cut is sung, and nothing else is lost.
+pub spec fn are_cuts_right(song: Score, all: [Pass]) -> Bool {
+  every at, pass in all {
+    pass.is_cut == any cut in song.cuts { covers(song, cut, all, at) }
+  }
+}
+
 fn number(trail: [Item]) -> List<Pass> {
-  claim are_passes_of(trail, result)
+  claim are_passes_of(trail, result) and are_numbered(result)
+  claim every pass in result { not pass.is_cut }
 
   var all = List<Pass>(), counts = Map<Size, Int>()
   for item in trail {
+    invariant are_numbered(all)
+    invariant every section: Size {
+      (counts.get(section) else 0) == all.count(pass => pass.section == section)
+    }
+
     if item.symbol is :section(section) {
       counts.increment(section)
       all.push(Pass { section, number: counts[section] })
@@ -51,8 +99,7 @@ fn number(trail: [Item]) -> List<Pass> {
     }
   }
 
-  for edit pass in all { pass.is_only = counts[pass.section] == 1 }
-  all
+  all.map(pass => Pass { ..pass, is_only: counts[pass.section] == 1 })
 }
 
 // A cue for a verse that's never reached means that a repeat has been listed too few times.
@@ -68,28 +115,71 @@ fn check_cues(song: Score, all: [Pass]) {
   }
 }
 
+fn mark_cut(edit all: List<Pass>, cut: Cut, song: Score) {
+  proved require score.are_names_distinct(song.sections)
+  claim all.size == (old all).size
+  claim if succeeds {
+    every at, pass in old all {
+      all[at] == Pass { ..pass, is_cut: pass.is_cut or covers(song, cut, old all, at) }
+    }
+  }
+
+  for index in covered_by(cut, song, all) { all[index].is_cut = true }
+}
+
 fn covered_by(cut: Cut, song: Score, all: [Pass]) -> List<Size> {
+  proved require score.are_names_distinct(song.sections)
+  claim if succeeds {
+    every at in 0..all.size { result.has(at) == covers(song, cut, all, at) }
+  }
+
   starts = find(cut.from, cut.line, song, all)
   through = cut.through else return starts
   [first] = starts else fail cut.line.refusal("say which pass of {cut.from.name} it starts at")
   ends = find(through, cut.line, song, all)
   last =
     ends.first_where(index => index >= first) else fail cut.line.refusal("it ends before it starts")
-  List.filled_by(last - first + 1, offset => first + offset)
+  prove is_named(song, cut.from, all[first]) and is_named(song, through, all[last])
+  prove every at, pass in all {
+    if is_named(song, cut.from, pass) { at == first }
+  }
+
+  prove every at in first..last { not is_named(song, through, all[at]) }
+  prove every at in 0..all.size { covers(song, cut, all, at) == (first <= at <= last) }
+  stretch: List<Size> = List.filled_by(last - first + 1, offset => first + offset)
+  prove every at in first..=last { stretch[at - first] == at }
+  stretch
 }
 
 // Returns the positions of the passes that `place` names. There's at least one.
 fn find(place: Place, line: Line, song: Score, all: [Pass]) -> List<Size> {
+  proved require score.are_names_distinct(song.sections)
+  claim if succeeds {
+    result.is_sorted() and every at in result { at < all.size }
+  }
+
+  claim if succeeds {
+    every at, pass in all { result.has(at) == is_named(song, place, pass) }
+  }
+
   key = unicode.name_key(place.name)
   section = song.sections.find_where(each => unicode.name_key(each.name) == key)
     else fail line.refusal("no section is called {place.name}")
   var found = List<Size>()
   for index, pass in all {
-    if pass.section == section { found.push(index) }
+    invariant found.is_sorted() and every at in found { at < index }
+    invariant every at in 0..index { found.has(at) == is_named(song, place, all[at]) }
+
+    if pass.section == section and (place.pass is none or place.pass == pass.number) {
+      found.push(index)
+    }
   }
 
-  wanted = place.pass else return found
-  [found.get(wanted - 1) else fail too_few_passes(line, place.name, found.size)]
+  if found.is_empty() {
+    fail too_few_passes(line, place.name, all.count(pass => pass.section == section))
+  }
+
+  found
 }
 
 fn too_few_passes(line: Line, name: Str, count: Int) -> score.Refusal {

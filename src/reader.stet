@@ -6,6 +6,8 @@ import ./score {
 }
 
 pub fn read(list: Str) -> Score {
+  claim if succeeds { score.are_names_distinct(result.sections) }
+
   var reader = Reader {}
   for index, typed in list.trim_prefix("\u{feff}").lines() {
     text = unicode.words(typed).join(" ")
@@ -21,6 +23,8 @@ pub fn read(list: Str) -> Score {
 }
 
 type Reader { score: Score = Score {}, name_keys: Set<Text> = Set() }
+  claim score.are_names_distinct(@score.sections)
+  claim every section in @score.sections { @name_keys.has(unicode.name_key(section.name)) }
 
 fn Reader.add_line(edit self, line: Line) {
   if parse_mark(line) is some(symbol) {

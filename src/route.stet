@@ -20,6 +20,7 @@ pub data Route {
 }
 
 pub fn plan(song: Score) -> Route {
+  proved require score.are_names_distinct(song.sections)
   claim if succeeds { leads_through(result.jumps, result.sung) }
   claim if succeeds {
     every jump in result.jumps { is_at_its_step(result.sung, jump) }
@@ -33,6 +34,10 @@ pub fn plan(song: Score) -> Route {
   }
 
   claim if succeeds { result.sung == result.passes.filter(pass => not pass.is_cut) }
+  claim if succeeds {
+    passes.are_numbered(result.passes) and passes.are_cuts_right(song, result.passes)
+  }
+
   claim if succeeds { result.bars == bars_in(song.sections, result.sung) }
   claim if succeeds and song.total is some(stated) { result.bars == stated.bars }
   claim if succeeds {

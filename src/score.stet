@@ -1,4 +1,5 @@
 // A song as the secretary lists it, in the order that it's printed in.
+import unicode
 
 pub type Count = Int where it >= 1
 
@@ -36,6 +37,15 @@ pub fn Section.cue(self, pass: Int) -> Text? {
 
 pub fn Section.pages(self) -> Text {
   if @first_page == @last_page { "p. {@first_page}" } else { "pp. {@first_page}–{@last_page}" }
+}
+
+// A cut could otherwise mean either of two sections.
+pub spec fn are_names_distinct(sections: [Section]) -> Bool {
+  every at, section in sections {
+    every earlier in 0..at {
+      unicode.name_key(sections[earlier].name) != unicode.name_key(section.name)
+    }
+  }
 }
 
 // Where a return is heading. Signs and codas are numbered, for the scores that have two of them.
