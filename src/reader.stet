@@ -7,6 +7,7 @@ import ./score {
 
 pub fn read(list: Str) -> Score {
   claim if succeeds { score.are_names_distinct(result.sections) }
+  claim if succeeds { score.are_pages_in_order(result.sections) }
 
   var reader = Reader {}
   for index, typed in list.trim_prefix("\u{feff}").lines() {
@@ -23,7 +24,7 @@ pub fn read(list: Str) -> Score {
 }
 
 type Reader { score: Score = Score {}, name_keys: Set<Text> = Set() }
-  claim score.are_names_distinct(@score.sections)
+  claim score.are_names_distinct(@score.sections) and score.are_pages_in_order(@score.sections)
   claim every section in @score.sections { @name_keys.has(unicode.name_key(section.name)) }
 
 fn Reader.add_line(edit self, line: Line) {

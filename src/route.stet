@@ -20,10 +20,14 @@ pub data Route {
 }
 
 pub fn plan(song: Score) -> Route {
-  proved require score.are_names_distinct(song.sections)
+  proved require score.are_names_distinct(song.sections) and score.are_pages_in_order(song.sections)
   claim if succeeds { leads_through(result.jumps, result.sung) }
   claim if succeeds {
     every jump in result.jumps { is_at_its_step(result.sung, jump) }
+  }
+
+  claim if succeeds {
+    every at in 1..result.jumps.size { result.jumps[at - 1].step < result.jumps[at].step }
   }
 
   // What's sung is the trail's sections, less the cuts, so no coda is sung before its return.
@@ -42,6 +46,14 @@ pub fn plan(song: Score) -> Route {
   claim if succeeds and song.total is some(stated) { result.bars == stated.bars }
   claim if succeeds {
     every jump in result.jumps { is_warning_right(song.sections, jump) }
+  }
+
+  // The choir never has to turn back without a warning, whether or not there's a jump there.
+  claim if succeeds {
+    every step in 1..result.sung.size {
+      turns_back(song.sections, result.sung[step - 1], result.sung[step])
+        == any jump in result.jumps { jump.step == step and jump.back_to_page is not none }
+    }
   }
 
   all = passes.list(song)
@@ -92,6 +104,12 @@ spec fn is_warning_right(sections: [Section], jump: Jump) -> Bool {
   } else {
     jump.back_to_page is none
   }
+}
+
+spec fn turns_back(sections: [Section], from: Pass, to: Pass) -> Bool {
+  from.section < sections.size
+    and to.section < sections.size
+    and sections[to.section].first_page < sections[from.section].last_page
 }
 
 // Drops the passes that are cut, and adds a jump wherever the choir doesn't just read on.

@@ -48,6 +48,14 @@ pub spec fn are_names_distinct(sections: [Section]) -> Bool {
   }
 }
 
+// So reading on never turns a page backward.
+pub spec fn are_pages_in_order(sections: [Section]) -> Bool {
+  every at, section in sections {
+    section.first_page <= section.last_page
+      and (at == 0 or sections[at - 1].last_page <= section.first_page)
+  }
+}
+
 // Where a return is heading. Signs and codas are numbered, for the scores that have two of them.
 pub type Goal = fine | coda(Count)
 
