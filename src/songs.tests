@@ -42,6 +42,7 @@ pub data Sketch {
   page_turns: u32,       // its bits say where the pages turn
   cut_bits: (u32, u32),  // a pass is cut where both have its bit
   cuts: Cuts,
+  cue_bits: u32,   // which passes have their own cue, and which sections have a general one
   is_terse: Bool,  // whether the list leaves out what goes without saying
 }
 
@@ -51,10 +52,24 @@ pub data Printed {
   first_page: Int,
   last_page: Int,
   opening: List<Text> = [],  // the marks before it
+  cues: List<Text> = [],
   closing: List<Text> = [],  // the marks after it
 }
 
-pub data Pass { section: Size, number: Int, is_only: Bool, is_cut: Bool = false }
+pub data Pass {
+  section: Size,
+  number: Int,
+  is_only: Bool,
+  via: Text?,
+  cue: Text?,
+  is_cut: Bool = false,
+}
+
+pub fn Pass.ordinal(self) -> Text {
+  is_teen = @number % 100 / 10 == 1
+  suffix = if is_teen { "th" } else { ["th", "st", "nd", "rd"].get(@number % 10) else "th" }
+  "{@number}{suffix}"
+}
 
 pub data Song { lines: List<Text>, sections: List<Printed>, passes: List<Pass> }
 
@@ -62,24 +77,89 @@ pub fn Song.sung(self) -> List<Pass> { @passes.filter(pass => not pass.is_cut) }
 
 pub fn Song.list(self) -> Text { @lines.join("\n") }
 
+// What's sung from the start or from a jump, up to the next jump.
+pub data Leg {
+  passes: List<Pass>,
+  reason: Text = "",
+  back_to_page: Int? = none,
+  is_cut: Bool = false,
+}
+
+pub fn Song.legs(self) -> List<Leg> {
+  var legs = List<Leg>(), previous: Size? = none
+  for at, pass in @passes {
+    if pass.is_cut { continue }
+    match previous {
+      none => legs.push(Leg { passes: [pass] })
+      some(from) if @passes[from].section + 1 == pass.section =>
+        legs[legs.size - 1].passes.push(pass)
+      some(from) => legs.push(@jump(from, at))
+    }
+
+    previous = at
+  }
+
+  legs
+}
+
+fn Song.jump(self, from: Size, to: Size) -> Leg {
+  (left, reached) = (@passes[from].section, @passes[to].section)
+  is_cut = to > from + 1
+  page = @sections[reached].first_page
+  Leg {
+    passes: [@passes[to]],
+    reason: match @passes[from + 1].via {
+      some(mark) if not is_cut => mark
+      some(mark) if reached <= left => "{mark}, then cut"
+      else => "Cut"
+    },
+    back_to_page: if page < @sections[left].last_page { page } else { none },
+    is_cut,
+  }
+}
+
+pub fn Song.bars(self, sung: [Pass]) -> Int { sung.sum(pass => @sections[pass.section].bars) }
+
+pub fn Song.summary(self) -> Text {
+  legs = @legs()
+  turns = legs.count(leg => leg.back_to_page is not none)
+  "{@bars(@sung()).with_noun("bar")}, {(legs.size - 1).with_noun("jump")}, "
+    + turns.with_noun("backward page turn")
+}
+
+pub fn Printed.pages(self) -> Text {
+  if @first_page == @last_page { "p. {@first_page}" } else { "pp. {@first_page}–{@last_page}" }
+}
+
 pub fn compose(sketch: Sketch) -> Song {
   var composer = Composer { page_turns: sketch.page_turns, is_terse: sketch.is_terse }
-  var order = List<Size>()
+  var order = List<Step>()
   for index, movement in [sketch.first] + sketch.more {
     order += composer.add_movement(movement, index + 1)
     if movement.form == :al_fine { break }
   }
 
-  var song = Song {
-    lines: composer.sections.flat_map(section => section.lines()),
-    sections: composer.sections,
-    passes: List.filled_by(order.size, at => Pass {
-      section: order[at],
-      number: order[..at + 1].count(each => each == order[at]),
-      is_only: order.count(each => each == order[at]) == 1,
-    }),
+  var sections = take composer.sections, passes = List<Pass>()
+  for at, step in order {
+    edit section = sections[step.section]
+    number = order[..at + 1].count(each => each.section == step.section)
+    var cue: Text? = none
+    if has_bit(sketch.cue_bits, 16 + step.section) {
+      cue = "Alleluia {section.name}"
+      section.cues.push_unique("cue: Alleluia {section.name}")
+    }
+
+    if has_bit(sketch.cue_bits, at) {
+      words = "Verse {number} of {section.name}" + " la".repeat(at * 5 % 17)
+      section.cues.push("cue {number}: {words}")
+      cue = words
+    }
+
+    is_only = order.count(each => each.section == step.section) == 1
+    passes.push(Pass { section: step.section, number, is_only, via: step.via, cue })
   }
 
+  var song = Song { lines: sections.flat_map(section => section.lines()), sections, passes }
   for cut in sketch.cuts {
     match cut {
       :whole_section(pick) => song.cut_section(Int(pick) % song.sections.size)
@@ -126,25 +206,37 @@ fn Song.name(self, at: Size) -> Text { @sections[@passes[at].section].name }
 fn Song.place(self, at: Size) -> Text { "{@name(at)}, pass {@passes[at].number}" }
 
 fn Printed.lines(self) -> List<Text> {
-  @opening + ["section: {@name}, {@bars} bars, pages {@first_page}-{@last_page}"] + @closing
+  @opening + ["section: {@name}, {@bars} bars, pages {@first_page}-{@last_page}"] + @cues + @closing
 }
 
 fn has_bit(bits: u32, at: Size) -> Bool { ((bits >> (at % 32)) & 1) == 1 }
 
+// A section in the sung order, with the mark that sent the choir there, as the map names it.
+data Step { section: Size, via: Text? }
+
+fn steps(sections: [Size]) -> List<Step> { sections.map(section => Step { section, via: none }) }
+
+fn sent_by(mark: Str, reading: [Step]) -> List<Step> {
+  var sent = copy reading
+  sent[0].via = mark
+  sent
+}
+
 // How a stretch is sung with its repeats, and without them.
 data Readings {
-  full: List<Size> = [],
-  short: List<Size> = [],
+  full: List<Step> = [],
+  short: List<Step> = [],
   markable: List<Size> = [],  // the sections that can take a sign, a Fine or a To Coda
 }
 
 // A return joins a reading the first time that it comes to the sign.
-fn from_first(reading: [Size], section: Size) -> List<Size> {
-  copy reading[(reading.find(section) else panic("the sign is in the reading"))..]
+fn from_first(reading: [Step], section: Size) -> List<Step> {
+  first = reading.find_where(step => step.section == section) else panic("it's in the reading")
+  copy reading[first..]
 }
 
 // A Fine or a To Coda waits for the last time round.
-fn through_last(reading: [Size], section: Size) -> List<Size> {
+fn through_last(reading: [Step], section: Size) -> List<Step> {
   from_first(reading.reversed(), section).reversed()
 }
 
@@ -164,7 +256,7 @@ fn numbered(mark: Str, number: Int) -> Text {
   if number == 1 { mark } else { "{mark} {number}" }
 }
 
-fn Composer.add_movement(edit self, movement: Movement, number: Int) -> List<Size> {
+fn Composer.add_movement(edit self, movement: Movement, number: Int) -> List<Step> {
   intro = @add_blocks(movement.intro)
   head = @add_blocks([movement.head])
   tail = @add_blocks(movement.tail)
@@ -179,7 +271,7 @@ fn Composer.add_movement(edit self, movement: Movement, number: Int) -> List<Siz
   repeats = if movement.with_repeats { " with repeats" } else { "" }
   if movement.form == :plain_return {
     @close("{origin}{repeats}")
-    return first_time + again
+    return first_time + sent_by("{origin}{repeats}", again)
   }
 
   goal = if movement.form == :al_fine { "Fine" } else { numbered("Coda", number) }
@@ -189,12 +281,12 @@ fn Composer.add_movement(edit self, movement: Movement, number: Int) -> List<Siz
     if movement.form == :al_fine { goal } else { "To {goal}" },
   )
   @close("{origin} al {goal}{repeats}")
-  before_coda = first_time + through_last(again, exit)
+  before_coda = first_time + sent_by("{origin} al {goal}{repeats}", through_last(again, exit))
   if movement.form == :al_fine { return before_coda }
 
   coda = @add_blocks([movement.coda]).full
-  @sections[coda[0]].opening.insert(0, goal)
-  before_coda + coda
+  @sections[coda[0].section].opening.insert(0, goal)
+  before_coda + sent_by("To {goal}", coda)
 }
 
 fn Composer.add_blocks(edit self, blocks: [Block]) -> Readings {
@@ -203,7 +295,7 @@ fn Composer.add_blocks(edit self, blocks: [Block]) -> Readings {
     added = match block {
       :once => {
         body = @add_sections(1)
-        Readings { full: body, short: body, markable: body }
+        Readings { full: steps(body), short: steps(body), markable: body }
       }
       :repeated(length, times) => @add_repeat(length, times)
       :with_endings(length, rounds, is_closed_by_return) =>
@@ -226,7 +318,9 @@ fn Composer.add_repeat(edit self, length: Int, times: Int) -> Readings {
   body = @add_sections(length)
   @open_repeat(body[0])
   @close(if times == 2 and @is_terse { ":|" } else { ":| {times} times" })
-  Readings { full: List.filled(times, body).flat_map(each => each), short: body, markable: body }
+  var full = steps(body)
+  for _ in 1..times { full += sent_by("Repeat", steps(body)) }
+  Readings { full, short: steps(body), markable: body }
 }
 
 // An ending that's closed by a return goes back a section further than one that's closed by ":|".
@@ -242,23 +336,31 @@ fn Composer.add_endings(
   body = @add_sections(length)
   if rounds.any(ending => not is_closed_by_return[ending - 1]) { @open_repeat(body[0]) }
 
-  var sections_of = Map<Few, List<Size>>()
+  var sections_of = Map<Few, List<Step>>()
   for ending in Set.of(rounds).keys().sorted() {
-    sections_of[ending] = @add_sections(if ending == 2 { 2 } else { 1 })
-    @open(sections_of[ending][0], "ending {times_taken(ending, rounds)}")
+    added = steps(@add_sections(if ending == 2 { 2 } else { 1 }))
+    mark = "ending {times_taken(ending, rounds)}"
+    sections_of[ending] = if sections_of.is_empty() { added } else { sent_by("To {mark}", added) }
+    @open(added[0].section, mark)
     @close(if is_closed_by_return[ending - 1] { origin } else { ":|" })
   }
 
   last = @add_sections(1)
   @open(last[0], "ending {rounds.size + 1}")
 
-  var full = lead
+  once = steps(lead + body)
+  var full = copy once
   for ending in rounds {
-    full += body + sections_of[ending]
-    if is_closed_by_return[ending - 1] { full += lead }
+    full += sections_of[ending]
+    full += if is_closed_by_return[ending - 1] {
+      sent_by(origin, once)
+    } else {
+      sent_by("Repeat", steps(body))
+    }
   }
 
-  Readings { full: full + body + last, short: lead + body + last, markable: body + last }
+  finish = sent_by("To ending {rounds.size + 1}", steps(last))
+  Readings { full: full + finish, short: once + finish, markable: body + last }
 }
 
 // The numbers over an ending, such as "1–2, 4".
