@@ -1,4 +1,5 @@
 import ./reader
+import ./sheet { Point, Sheet, number, see }
 import ./shorthand
 import ./songs
 
@@ -19,7 +20,7 @@ fn between(text: Str, before: Str, after: Str) -> Str {
 
 fn card_texts(directions: Str) -> List<Text> {
   svg = drawn(shorthand.list(directions))
-  see_cards(svg).map(card => card.words.join("|"))
+  see(svg).cards.map(card => card.words().join("|"))
 }
 
 test "a card has its marks, its name, and each pass with its cue and the jump that follows it" {
@@ -32,7 +33,7 @@ test "a card has its marks, its name, and each pass with its cue and the jump th
 
 test "cards spread out for their cues, but only as far as the paper allows" {
   list = shorthand.list("A; cue: Now the darkness gathers, stars begin to peep; B; C; D")
-  expect see_cards(drawn(list, 1))[0].words.has("Now the darkness gathers, stars begin to peep")
+  expect see(drawn(list, 1)).cards[0].words().has("Now the darkness gathers, stars begin to peep")
   expect number(between(drawn(list, 4), " width='", "mm")) <= 190
 }
 
@@ -55,62 +56,23 @@ test "the legs are spelled out under the map, with their bars" {
 
 // What follows reads the finished SVG as a singer would, from its shapes and words alone.
 
-data SeenCard { name: Str, x: Int, y: Int, width: Int, height: Int, words: List<Str> }
-data SeenArrow { from: Size, to: Size, warning: Str? }
-
-fn number(text: Str) -> Int { text.to_int() else panic("{text} isn't a number") }
-
-fn pair(text: Str, separator: Str) -> (Int, Int) {
-  (first, some(second)) = text.cut_text(separator) else panic("{text} isn't a pair")
-  (number(first), number(second))
-}
-
-// The cards, from left to right and from top to bottom.
-fn see_cards(svg: Str) -> List<SeenCard> {
-  var seen = List<SeenCard>()
-  for rest in svg.split_text("<g class='card'").list()[1..] {
-    card = rest.cut_text("<g class='directions'").0
-    (x, y) = pair(between(card, "translate(", ")"), " ")
-    seen.push(SeenCard {
-      name: between(between(card, "class='section'", "/text>"), ">", "<"),
-      x,
-      y,
-      width: number(between(card, " width='", "'")),
-      height: number(between(card, " height='", "'")),
-      words: texts(card),
-    })
-  }
-
-  seen.sorted_by(card => (card.y, card.x))
-}
-
-fn card_at(seen: [SeenCard], point: (Int, Int)) -> Size {
-  (x, y) = point
-  seen.find_where(
-    card => card.x <= x <= card.x + card.width and card.y <= y <= card.y + card.height
-  ) else panic("an arrow ends in midair")
-}
+data SeenArrow { from: Size, to: Size, warning: Text?, is_dashed: Bool }
 
 // The arrows, by each of their numbers.
-fn see_arrows(svg: Str, seen: [SeenCard]) -> Map<Int, SeenArrow> {
+fn see_arrows(seen: Sheet) -> Map<Int, SeenArrow> {
   var by_number = Map<Int, SeenArrow>()
-  for rest in svg.split_text("<g class='arrow'").list()[1..] {
-    element = rest.cut_text("<g class='card'").0
-    words = texts(element)
+  for drawing in seen.arrows {
+    line = drawing.all("polyline").last() else panic("an arrow has no line")
     arrow = SeenArrow {
-      from: card_at(seen, pair(between(element, "points='", " "), ",")),
-      to: card_at(seen, pair(between(element, "class='head' d='M", "l"), " ")),
-      warning: words.get(1),
+      from: seen.card_at(line.points()[0]),
+      to: seen.card_at(drawing.of_class("head")[0].start()),
+      warning: drawing.of_class("warning").first()?.words,
+      is_dashed: line.get("stroke-dasharray") != "none",
     }
 
-    for range in words[0].split_text(", ") {
-      (first, last) = if range.contains("–") {
-        pair(range, "–")
-      } else {
-        (number(range), number(range))
-      }
-
-      for each in first..=last {
+    for range in drawing.of_class("badge")[0].words.split_text(", ") {
+      (first, last) = range.cut_text("–")
+      for each in number(first)..=number(last else first) {
         expect not by_number.has(each)
         by_number[each] = arrow
       }
@@ -120,6 +82,15 @@ fn see_arrows(svg: Str, seen: [SeenCard]) -> Map<Int, SeenArrow> {
   by_number
 }
 
+// Whether the short arrow for reading on is just to the right of this card.
+fn reads_on(seen: Sheet, card: Size) -> Bool {
+  frame = seen.cards[card].frame()
+  seen.rest.of_class("read-on").any(arrow => {
+    Point { x, y } = arrow.start()
+    frame.right < x < frame.right + 10 and frame.top < y < frame.bottom
+  })
+}
+
 type Columns = Int where 1 <= it <= 6
 
 test "following the drawn arrows gives the sung order, the total and each backward turn" (
@@ -127,31 +98,37 @@ test "following the drawn arrows gives the sung order, the total and each backwa
   columns: Columns,
 ) {
   song = songs.compose(sketch)
+  legs = song.legs()
   svg = drawn(song.list(), columns)
-  seen = see_cards(svg)
-  by_number = see_arrows(svg, seen)
-  expect seen.map(card => card.name) == song.sections.map(section => section.name[..])
+  seen = see(svg)
+  by_number = see_arrows(seen)
+  expect seen.cards.map(card => card.of_class("section")[0].words)
+    == song.sections.map(section => section.name)
 
-  var at = seen.find_where(card => card.words.has("START")) else panic("there's no start")
+  var at = seen.cards.find_where(card => card.words().has("START")) else panic("there's no start")
   var order = List<Size>(), bars = 0, next_arrow = 1
   loop {
     order.push(at)
-    size = seen[at].words.first_where(words => words.contains(" bars · ")) else panic("no bars")
+    words = seen.cards[at].words()
+    size = words.first_where(each => each.contains(" bars · ")) else panic("no bars")
     bars += number(size.cut(' ').0)
     if by_number.get(next_arrow) is some(arrow) and arrow.from == at {
-      expect seen[at].words.has("{next_arrow}")
+      expect words.has("{next_arrow}")
       page = song.sections[arrow.to].first_page
       expect (arrow.warning else "")
         == if page < song.sections[at].last_page { "p. {page}" } else { "" }
+      expect arrow.is_dashed == legs[next_arrow].is_cut
       at = arrow.to
       next_arrow += 1
-    } else if next_arrow > by_number.size and seen[at].words.has("END") {
+    } else if next_arrow > by_number.size and words.has("END") {
       break
     } else {
+      expect reads_on(seen, at)
       at += 1
     }
   }
 
   expect order == song.sung().map(pass => pass.section)
-  expect texts(svg)[0].starts_with("{bars.with_commas()} bars, ")
+  expect bars == song.bars(song.sung())
+  expect texts(svg)[0] == song.summary()
 }
