@@ -132,3 +132,80 @@ test "following the drawn arrows gives the sung order, the total and each backwa
   expect bars == song.bars(song.sung())
   expect texts(svg)[0] == song.summary()
 }
+
+// What a card says for one of the list's marks. A repeat's bar lines are shapes, with no words.
+fn mark_words(mark: Str) -> Text? {
+  if mark.strip_prefix("ending ") is some(numbers) { return "{numbers}." }
+  if mark == ":| 1 times" { return "1 time" }
+  if mark == "|:" or mark == ":|" { none } else { mark.trim_prefix(":| ") }
+}
+
+test "each card has its marks, and each of its passes with the cue and the jump that follows" (
+  sketch: songs.Sketch,
+  columns: Columns,
+) {
+  song = songs.compose(sketch)
+  legs = song.legs()
+  for index, card in see(drawn(song.list(), columns)).cards {
+    section = song.sections[index]
+    var expected = List<Text>()
+    if song.sung()[0].section == index { expected.push("START") }
+    expected += section.opening.filter_map(mark => mark_words(mark))
+    expected.push("{section.name} {section.bars} bars · {section.pages()}")
+    for pass in song.passes.filter(each => each.section == index) {
+      expected.push(if pass.is_only { "once" } else { pass.ordinal() })
+      if pass.is_cut {
+        expected.push("cut")
+        continue
+      }
+
+      if pass.cue is some(words) { expected.push(words) }
+      if legs.find_where(leg => leg.passes.last() == pass) is some(ended) {
+        expected.push(if ended + 1 == legs.size { "END" } else { "{ended + 1}" })
+      }
+    }
+
+    expected += section.closing.filter_map(mark => mark_words(mark))
+    expect card.words().join(" ") == expected.join(" ")
+    expect card.texts().all(text => card.frame().holds(text.position()))
+  }
+}
+
+test "the directions give each leg's sections, bars and warning, and then the total" (
+  sketch: songs.Sketch,
+  columns: Columns,
+) {
+  song = songs.compose(sketch)
+  var expected_words = List<Text>(), expected_bars = List<Text>()
+  for number, leg in song.legs() {
+    label = if number == 0 { "START" } else { "{number}" }
+    names = leg.passes.map(pass => {
+      name = song.sections[pass.section].name
+      if pass.is_only { name } else { "{name} ({pass.ordinal()})" }
+    })
+
+    expected_bars.push("{label}: {song.bars(leg.passes)} bars")
+    expected_words.push(if number == 0 { label } else { "{label} {leg.reason}:" })
+    expected_words.push(names.join(" › "))
+    if leg.back_to_page is some(page) { expected_words.push("Turn back to page {page}") }
+  }
+
+  expected_words.push("Total: {song.bars(song.sung()).with_commas()} bars")
+
+  // A leg's bars are set against the right edge, level with its number. The key is left out.
+  var words = List<Text>(), bars = List<Text>(), badges = Map<Int, Text>()
+  for text in see(drawn(song.list(), columns)).directions.texts() {
+    y = text.position().y
+    match text.get("class") else "" {
+      "body" if text.get("text-anchor") == "end" => bars.push("{badges[y]}: {text.words}")
+      "note" => {}
+      class => {
+        if class == "badge" { badges[y] = text.words }
+        words.push(text.words)
+      }
+    }
+  }
+
+  expect words.join(" ") == expected_words.join(" ")
+  expect bars == expected_bars
+}
