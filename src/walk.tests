@@ -1,5 +1,6 @@
 import ./reader
 import ./shorthand
+import ./songs
 
 // The sections in the order that they're reached, or else the refusal.
 fn order(directions: Str) -> Text {
@@ -137,4 +138,30 @@ test "one coda can't lead into another before that one's return" {
 
   // It's no fault to jump over a coda, or to read on into one whose return has been taken.
   expect order("{returns}; Coda 2; D; Coda; E; D.C.") == "ABAEABCABCDE"
+}
+
+// Whether this line is a mark that can't lead on to an ending without `lost`.
+fn depends_on(line: Str, lost: Str) -> Bool {
+  mark = line.trim_suffix(" with repeats")
+  if lost == "Fine" { return mark.ends_with(" al Fine") }
+  if lost.strip_prefix("To ") is some(coda) { return mark.ends_with(" al {coda}") }
+  lost.starts_with("Coda") and mark == "To {lost}"
+}
+
+test "a made-up song that loses a Fine, a To Coda or a Coda is refused by the mark that needs it" (
+  sketch: songs.Sketch,
+) {
+  whole = songs.compose(sketch).lines
+  for at, lost in whole {
+    if not (lost == "Fine" or lost.starts_with("To Coda") or lost.starts_with("Coda")) { continue }
+    lines = whole[..at] + whole[at + 1..]
+    stranded = lines.find_where(line => depends_on(line, lost)) else panic("nothing needs {lost}")
+    _ = follow(reader.read(lines.join("\n")).items) catch refusal {
+      expect refusal.line == score.Line { number: stranded + 1, text: lines[stranded] }
+      expect refusal.reason.ends_with("so the song never reaches an ending")
+      continue
+    }
+
+    panic("it's accepted without {lost}")
+  }
 }
