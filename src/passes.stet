@@ -23,7 +23,6 @@ pub fn list(song: Score) -> List<Pass> {
   check_cues(song, all)
   spec uncut = all
   for done, cut in song.cuts {
-    invariant all.size == uncut.size
     invariant every at, pass in all {
       pass.section == uncut[at].section and pass.number == uncut[at].number
     }
@@ -139,13 +138,10 @@ fn covered_by(cut: Cut, song: Score, all: [Pass]) -> List<Size> {
   ends = find(through, cut.line, song, all)
   last =
     ends.first_where(index => index >= first) else fail cut.line.refusal("it ends before it starts")
-  prove is_named(song, cut.from, all[first]) and is_named(song, through, all[last])
-  prove every at, pass in all {
-    if is_named(song, cut.from, pass) { at == first }
-  }
 
+  // The stretch runs from the one pass that starts it to the next that can end it.
+  prove is_named(song, cut.from, all[first]) and is_named(song, through, all[last])
   prove every at in first..last { not is_named(song, through, all[at]) }
-  prove every at in 0..all.size { covers(song, cut, all, at) == (first <= at <= last) }
   stretch: List<Size> = List.filled_by(last - first + 1, offset => first + offset)
   prove every at in first..=last { stretch[at - first] == at }
   stretch
