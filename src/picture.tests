@@ -168,6 +168,11 @@ test "each card has its marks, and each of its passes with the cue and the jump 
     expected += section.closing.filter_map(mark => mark_words(mark))
     expect card.words().join(" ") == expected.join(" ")
     expect card.texts().all(text => card.frame().holds(text.position()))
+
+    // Only a repeat's dots are measured from the edge of a card.
+    dots = card.all("circle").map(dot => dot.origin.x)
+    expect dots.has(card.frame().left) == section.opening.has("|:")
+    expect dots.has(card.frame().right) == section.closing.any(mark => mark.starts_with(":|"))
   }
 }
 

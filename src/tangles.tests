@@ -69,12 +69,15 @@ fn Tangle.add_device(edit self, number: Int) {
       @after(end, ":|")
     }
     :endings => {
-      is_repeat = @rng.below(3) > 0
-      if is_repeat { @before(start, "|:") }
-      closer = if is_repeat { ":|" } else { @sign(start, number) }
-      @before(end, "ending 1")
-      @after(end, closer)
-      @before(end + 1, "ending 2")
+      // A ":|" and a return can go back to different places, with other marks between those.
+      count = if end + 1 < last { @rng.between(1, 2) } else { 1 }
+      is_repeat = List.filled_by(count, _ => @rng.below(3) > 0)
+      if is_repeat.has(true) { @before(exit, "|:") }
+      back = if is_repeat.has(false) { @sign(start, number) } else { "" }
+      for index in 0..=count { @before(end + index, "ending {index + 1}") }
+      for index in 0..count {
+        @after(end + index, if is_repeat[index] { ":|" } else { back })
+      }
     }
     :plain_return => @after(end, "{@sign(start, number)}{repeats}")
     :al_fine => {

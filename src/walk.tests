@@ -92,6 +92,10 @@ test "a return can lead round to a later ending" {
   expect order("A; ending 1, 2; B; D.C.; ending 3; C") == "ABABAC"
   expect order("A; Fine; ending 1; B; D.C. al Fine; ending 2; C")
     == `line 5, "D.C. al Fine": only a plain D.C. or D.S. can lead round to another ending`
+
+  // The repeat reaches back to the Segno, and its last time round doesn't come past the D.C.
+  expect order("A; Segno; B; D.C.; |:; C; ending 1; D; D.S.; ending 2; E; :|; ending 3; F")
+    == `line 4, "D.C.": the directions never lead to this`
 }
 
 test "directions that never reach an ending are refused, and the mark is named" {
