@@ -3,6 +3,10 @@
 ## Open questions about the spec
 - **Does a bare D.C. or D.S. "never reach an ending"?** Here it's taken once, and then sung past, as
   musicians do. Only "al Fine" and "al Coda" can miss their ending.
+- **May a cut go straight to the coda?** Here it may, even if it takes out the whole of the return,
+  since the conductor asked for it. So rule 3 goes by the order before cuts.
+- **Where does a coda end?** The list doesn't say, so it's taken to run to the next Coda. Of two
+  Codas on one section, the second counts.
 - **Who states "the stated total of bars"?** The map always states it. The secretary may state one
   too, and the list is refused if the two differ.
 - **Is going back to a facing page a page turn?** The list doesn't say how the copies are bound, so
@@ -24,15 +28,17 @@
   cutting a bridge doesn't cut the D.S. at its end, and a cut may lead straight to the coda.
 - Passes are numbered before cuts: verse 3 is still the 3rd when verse 2 is cut.
 - A cut's stretch has to name its first pass if that section has several. Its end, with no pass, is
-  the next time that section comes. Cuts may overlap, but can't leave nothing to sing.
+  the next time that section comes, counting the first pass itself. Cuts may overlap, but can't
+  leave nothing to sing.
 - Each return is taken once, unless it closes an ending, when it's taken as often as that ending.
-- A return, a To Coda or a Fine inside a repeat waits for the last time round.
+- A return, a To Coda or a Fine inside a repeat waits for the last time round. If that time round
+  doesn't come past it, the list is refused.
 - A bare D.C. or D.S. doesn't stop at a Fine or take a To Coda. The list has to say "al Fine" or "al Coda".
 - Anything that's never used is refused as a likely slip: a section, a return, a sign, a To Coda, a
   Fine (unless it ends the list), or a cue for a pass that doesn't exist.
 - A Coda has to come after its return, and no repeat may run over both.
-- A coda runs from its mark to the next Coda. A list that would reach any of it before its return,
-  as by reading on from another coda, is refused.
+- A list that would reach any of a coda before its return, as by reading on from another coda, is
+  refused by that Coda.
 - Repeats can't be nested, and an ending that goes back can hold only sections.
 - Pages can't go down from one section to the next. Names are compared without regard to case.
 - Jumps that take the same way share one arrow, which has all of their numbers.

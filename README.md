@@ -48,19 +48,37 @@ Directions that never reach an ending are refused. Without its `To Coda`, the li
 
 ## What's proved, and what's only tested
 
-Proved, for every list that isn't refused:
+The proofs start from the list as it has been read, and stop at the route: the sung order, the jumps
+and the total. For every list that isn't refused, it's proved that:
 - Reading on from the start and taking the route's jumps in number order gives exactly the sung order.
-- The total is the sum of the sung sections' bars, and equals the list's own total if it has one.
-- A jump carries a page warning exactly when it lands on an earlier page than it leaves.
+- The sung order is the sections that following the marks comes to, less the passes that the cuts
+  name and no others. That covers whole sections, single passes, stretches and cuts that overlap.
+  Passes are numbered before any is cut.
+- The total is the sum of the sung sections' bars.
+- Wherever the sung order goes back to an earlier page, there's a jump with a warning of that page.
+  No other jump has one.
 - Among the printed marks that the route obeys, each To Coda or Fine comes after the return that
   activates it, and each return "al Coda" or "al Fine" is followed by its To Coda or Fine.
-- Arrows that are given the same lane in a gap don't overlap there.
 
-It's also proved that following the marks never goes on forever, whatever the list says.
+It's also proved that following the marks never goes on forever, whatever the list says, and that
+stretches of arrow that are given the same lane in a gap don't overlap there.
 
-Only tested: reading the list, that a sound list is accepted, where each mark jumps to, which passes
-a cut covers, which mark a refusal names, and all of the drawing. The tests make up songs from their
-musical form, follow the arrows in the finished SVG, and compare the order, the total and the
-warnings with what the form gives. They also check that no arrow runs through a card, along another
-arrow or over a number. Text widths are estimated for Helvetica and Arial, so a much wider font
-could overrun a card.
+Checked on every run, which refuses the list if they don't hold. It's proved that no route gets past
+these checks:
+- No section of a coda is sung before its return. This goes by the order before cuts, so a conductor
+  can still cut across the return and go straight to the coda.
+- The total equals the list's own, if it has one.
+
+Only tested: reading the list, that a sound list is accepted, where each mark jumps to, which mark a
+refusal names, and all that's drawn or printed.
+- Songs are made up from their musical form, with endings, returns, cuts and cues. The tests follow
+  the arrows in the finished SVG, read the cards, the directions and `--text`, and compare each with
+  what the form gives.
+- Runs of four marks, and 60,000 lists of tangled repeats and returns, are compared with a slow
+  model (src/model.tests). Each has to be sung in the model's order, or refused by a mark that the
+  model finds at fault. The model follows NOTES.md, so it would share a mistake in those rules.
+- In the finished SVG, no arrow runs through a card, along another arrow, or over a number or a
+  warning. Arrows may cross.
+
+Text widths are estimated for Helvetica and Arial. Only the arrows' labels are tested against
+Helvetica's own widths, and a much wider font could overrun a card.
