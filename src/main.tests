@@ -53,6 +53,7 @@ test "a refused list leaves the saved file alone" with scenarios {
 test "the list is never overwritten" with scenarios {
   with_tool(() => {
     expect run_command("song -o ./song").exit_code == 2
+    expect run_command("-o song", input: song).exit_code == 2
     expect read_file("song") == song
   })
 }
