@@ -42,4 +42,5 @@
 - Repeats can't be nested, and an ending that goes back can hold only sections.
 - Pages can't go down from one section to the next. Names are compared without regard to case.
 - Jumps that take the same way share one arrow, which has all of their numbers.
-- A refused list leaves the output file as it was, and the list itself is never overwritten.
+- A refused list leaves the output file as it was.
+- The list itself is never overwritten, however it's given. Nor is an exact copy of it.

@@ -31,10 +31,13 @@ fn make(list: [u8], options: Options) -> Text {
   if options.text { listing.write(song, way) } else { picture.draw(song, way, options.columns) }
 }
 
-fn would_overwrite_list(options: Options) -> Bool {
-  options.list is some(list)
-    and options.out is some(out)
-    and io.is_same_file(list.path(), out.path())
+// This goes by what the file holds, since a list that comes through a pipe has no name to compare.
+fn would_overwrite(list: [u8], out: cli.File?) -> Bool {
+  out is some(file)
+    and io.stat(file.path()) is some(stat)
+    and stat.kind == :file
+    and stat.size == list.size
+    and io.read(file.path()) == list
 }
 
 fn report(exit_code: u8, message: Str) -> u8 {
@@ -47,8 +50,8 @@ fn main() -> u8 {
     return report(could_not_read, "{e}")
   }
 
-  is_same_file = would_overwrite_list(options) catch e { return report(could_not_write, "{e}") }
-  if is_same_file {
+  holds_list = would_overwrite(list, options.out) catch e { return report(could_not_write, "{e}") }
+  if holds_list {
     return cli.report(cli.invalid("roadmap", "--out would overwrite the list"))
   }
 
