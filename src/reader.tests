@@ -64,6 +64,11 @@ test "reads repeat marks and endings" {
   expect mark("Ending 1., 3-5") == :ending([1, 3, 4, 5])
 }
 
+test "a dot doesn't join two numbers into one" {
+  expect mark(each("ending 1.2.", "ending 1. 2.", "ending 1.-2.")) == :ending([1, 2])
+  expect reason(":| 2.0 times") == "\"2.0\" isn't a number from 1 to 999"
+}
+
 test "a repeat's numbers are checked" {
   expect reason(":| 1000 times") == "\"1000\" isn't a number from 1 to 999"
   expect reason("ending 0") == "\"0\" isn't a number from 1 to 999"
