@@ -32,12 +32,12 @@ fn make(list: [u8], options: Options) -> Text {
 }
 
 // This goes by what the file holds, since a list that comes through a pipe has no name to compare.
-fn would_overwrite(list: [u8], out: cli.File?) -> Bool {
-  out is some(file)
-    and io.stat(file.path()) is some(stat)
+fn would_overwrite(list: [u8], options: Options) -> Bool {
+  options.out is some(out)
+    and io.stat(out.path()) is some(stat)
     and stat.kind == :file
     and stat.size == list.size
-    and io.read(file.path()) == list
+    and io.read(out.path()) == list
 }
 
 fn report(exit_code: u8, message: Str) -> u8 {
@@ -50,7 +50,7 @@ fn main() -> u8 {
     return report(could_not_read, "{e}")
   }
 
-  holds_list = would_overwrite(list, options.out) catch e { return report(could_not_write, "{e}") }
+  holds_list = would_overwrite(list, options) catch e { return report(could_not_write, "{e}") }
   if holds_list {
     return cli.report(cli.invalid("roadmap", "--out would overwrite the list"))
   }
