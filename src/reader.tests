@@ -111,3 +111,59 @@ test "a cue is for one pass, or else for all the others" {
   expect reason(first + "cue 1:") == "the cue has no words"
   expect reason(first + "cue 1: Sing\ncue 1: Hum") == "A already has this cue"
 }
+
+// The numbers that were read from a list whose first section is there only to hold cues.
+fn numbers_in(song: Score) -> List<Int> {
+  var numbers = List<Int>()
+  for item in song.items {
+    match item.symbol {
+      :repeat_end(some(times)) => numbers.push(times)
+      :segno(number) | :coda(number) | :to_coda(number) => numbers.push(number)
+      :ending(times) => numbers += times.map(number => Int(number))
+      :go_back(back) => {
+        if back.segno is some(number) { numbers.push(number) }
+        if back.goal is some(:coda(number)) { numbers.push(number) }
+      }
+      else => {}
+    }
+  }
+
+  for section in song.sections[1..] {
+    numbers += [section.bars, section.first_page, section.last_page]
+  }
+
+  numbers += song.sections[0].cues.keys().filter_map(pass => pass)
+  numbers += song.cuts.filter_map(cut => cut.from.pass).map(pass => Int(pass))
+  if song.total is some(total) { numbers.push(total.bars) }
+  numbers
+}
+
+test "whatever stands between two digits, a line is refused or has only numbers that were typed" {
+  forms = [
+    ":| N times",
+    "ending N",
+    "Segno N",
+    "Coda N",
+    "To Coda N",
+    "D.S. N",
+    "D.C. al Coda N",
+    "section: B, N bars, page 1",
+    "section: B, 1 bar, pages N",
+    "cue N: Sing",
+    "cut: A, pass N",
+    "total: N bars",
+  ]
+  signs = " .,-–:;|/&+_'\u{a0}".char_list()
+  for form in forms {
+    for first in signs {
+      for between in ["{first}"] + signs.map(second => "{first}{second}") {
+        line = form.replace("N", "1{between}2")
+        song = read("section: A, 1 bar, page 1\n{line}") catch _ { continue }
+        numbers = numbers_in(song)
+        if not numbers.has(1) or not numbers.has(2) or numbers.any(number => number > 2) {
+          panic("{line} was read as {numbers}")
+        }
+      }
+    }
+  }
+}
