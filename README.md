@@ -32,7 +32,7 @@ Write one thing on each line, in the order that it's printed in the score:
 | `section: Verse, 8 bars, page 2` | Each needs its own name, with no comma. Start a new one wherever there's a mark. |
 | `cue 2: words` | The cue for the second pass of the section above. `cue: words` is for every other pass. |
 | `\|:` and `:\|`, or `:\| 3 times` | A repeat. One from the top of the song needs no `\|:`. |
-| `ending 1`, `ending 1, 3`, `ending 1-3` | Goes before the ending's sections. Each but the last closes with `:\|`, `D.C.` or `D.S.` |
+| `ending 1`, `ending 1, 3`, `ending 1.3.`, `ending 1-3` | Goes before the ending's sections. Each but the last closes with `:\|`, `D.C.` or `D.S.` |
 | `Segno`, `Coda` | Go before the section that they mark. |
 | `To Coda`, `Fine` | Go after the section that they end. |
 | `D.C.`, `D.S.`, `D.C. al Fine`, `D.S. al Coda` | A return. It skips repeats and takes last endings, unless you add `with repeats`. |

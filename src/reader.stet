@@ -107,7 +107,7 @@ fn read_place(line: Line, parts: [Str]) -> Place {
 
 // Returns none if the line isn't a mark.
 fn parse_mark(line: Line) -> Symbol? {
-  plain = line.text.lower_ascii().replace(".", "").replace("||", "|")
+  plain = without(line.text.lower_ascii(), ".").replace("||", "|")
   if plain.strip_prefix("ending ") is some(numbers) {
     return :ending(parse_ending_numbers(line, numbers))
   }
@@ -126,10 +126,22 @@ fn parse_mark(line: Line) -> Symbol? {
   }
 }
 
+// Drops a piece of punctuation, except where that would run two numbers together.
+fn without(text: Str, punctuation: Str) -> Text {
+  var kept = "", follows_number = false
+  for piece in text.split_text(punctuation) {
+    trimmed = piece.trim().bytes
+    if follows_number and trimmed.first() is some('0'..='9') { kept.add(punctuation) }
+    if trimmed.last() is some(last) { follows_number = last.is_digit() }
+    kept.add(piece)
+  }
+
+  kept
+}
+
 // Reads a return such as "dc" or "ds 2 al coda 2, with repeats".
 fn parse_return(text: Str) -> Return? {
-  shortened = text
-    .replace(",", "")
+  shortened = without(text, ",")
     .replace("d c", "dc")
     .replace("d s", "ds")
     .replace("da capo", "dc")
@@ -163,10 +175,10 @@ fn split_number(text: Str) -> (Str, Count) {
   (text, 1)
 }
 
-// Reads "1", "1, 3" or "1-3".
+// Reads "1", "1, 3", "1.3" or "1-3".
 fn parse_ending_numbers(line: Line, text: Str) -> List<Times> {
   var numbers = List<Times>()
-  for field in fields(text.replace("–", "-")) {
+  for field in fields(text.replace("–", "-").replace(".", ",")) {
     (from, to) = field.cut('-')
     first = parse_times(line, from.trim())
     last = parse_times(line, (to else from).trim())

@@ -132,7 +132,12 @@ fn numbers_in(song: Score) -> List<Int> {
     numbers += [section.bars, section.first_page, section.last_page]
   }
 
-  numbers += song.sections[0].cues.keys().filter_map(pass => pass)
+  // In "cue 1:2: Sing", the 2 is rightly one of the cue's words.
+  for pass, cue in song.sections[0].cues {
+    if pass is some(number) { numbers.push(number) }
+    numbers += cue.words.bytes.filter_map(byte => byte.to_digit(10)).map(digit => Int(digit))
+  }
+
   numbers += song.cuts.filter_map(cut => cut.from.pass).map(pass => Int(pass))
   if song.total is some(total) { numbers.push(total.bars) }
   numbers
@@ -154,6 +159,7 @@ test "whatever stands between two digits, a line is refused or has only numbers 
     "total: N bars",
   ]
   signs = " .,-–:;|/&+_'\u{a0}".char_list()
+  var accepted = 0
   for form in forms {
     for first in signs {
       for between in ["{first}"] + signs.map(second => "{first}{second}") {
@@ -163,7 +169,11 @@ test "whatever stands between two digits, a line is refused or has only numbers 
         if not numbers.has(1) or not numbers.has(2) or numbers.any(number => number > 2) {
           panic("{line} was read as {numbers}")
         }
+
+        accepted += 1
       }
     }
   }
+
+  expect accepted > 20
 }
