@@ -38,6 +38,11 @@ test "repeat marks that don't pair up are named" {
   expect order(":|; A") == `line 1, ":|": a section has to come before this mark`
 }
 
+test "endings that go back by a return don't close a repeat" {
+  expect order("|:; A; Segno; B; ending 1; C; D.S.; ending 2; D")
+    == `line 1, "|:": no ":|" closes this repeat before the ending on line 8`
+}
+
 test "endings that don't add up are named" {
   unfinished = `each ending but the last needs its sections, then ":|", and then the next ending`
   expect order("A; ending 1; B; :|; C") == `line 2, "ending 1": ` + unfinished
