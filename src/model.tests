@@ -93,7 +93,11 @@ fn unpaired(marks: [Symbol], repeats: [Repeat]) -> List<Fault> {
     if mark is not :repeat_start { continue }
     since = repeats.last_where(repeat => repeat.end < at)?.end else 0
     blame(edit faults, at, "is still open", marks[since..at].has(:repeat_start))
-    blame(edit faults, at, "closes this repeat", repeats.all(repeat => repeat.end < at))
+    is_closed = repeats.any(repeat => {
+      repeat.openers.has(at) and repeat.closers.any(closer => marks[closer] is :repeat_end(_))
+    })
+
+    blame(edit faults, at, "closes this repeat", not is_closed)
   }
 
   for index, repeat in repeats {

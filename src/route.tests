@@ -67,6 +67,14 @@ test "a made-up song is sung in the order that its form gives" (sketch: songs.Sk
   }
 }
 
+// Goes by the marks alone, and not by the model.
+fn is_each_repeat_closed(song: Score) -> Bool {
+  signs = song.items.map(item => item.symbol).filter(mark => mark is :repeat_start | :repeat_end(_))
+  every at, sign in signs {
+    sign is :repeat_end(_) or signs.get(at + 1) is some(:repeat_end(_))
+  }
+}
+
 // Checks that the list is sung as the model sings it, or else that the refusal names one of the
 // model's faults, by both its mark and its reason. Returns none if it's refused.
 fn planned_as_modeled(directions: Str) -> Route? {
@@ -84,6 +92,7 @@ fn planned_as_modeled(directions: Str) -> Route? {
     return none
   }
 
+  if not is_each_repeat_closed(song) { panic("{directions} is accepted with a repeat left open") }
   sung = way.sung.map(pass => pass.section)
   if sung != order {
     panic("{directions} gave {sung}, and not {order} or one of {faults}")
