@@ -39,7 +39,8 @@
 - A Coda has to come after its return, and no repeat may run over both.
 - A list that would reach any of a coda before its return, as by reading on from another coda, is
   refused by that Coda.
-- Repeats can't be nested, and an ending that goes back can hold only sections.
+- Repeats can't be nested, and an ending that goes back can hold only sections. Each "|:" needs a
+  ":|", even if endings that go back by a D.C. or a D.S. come after it.
 - Pages can't go down from one section to the next. Names are compared without regard to case.
 - Jumps that take the same way share one arrow, which has all of their numbers.
 - A refused list leaves the output file as it was.

@@ -182,6 +182,12 @@ fn Linker.add_endings(edit self, first: Size) -> Size {
     endings.push(ending_for.get(number) else fail last_line.refusal("there's no ending {number}"))
   }
 
+  if @open is some(start) and not closers.any(closer => @items[closer].symbol is :repeat_end(_)) {
+    fail @items[start].line.refusal(
+      "no \":|\" closes this repeat before the ending on line {last_line.number}"
+    )
+  }
+
   @links.repeat_of[first] = @links.repeats.size
   @add_repeat(at, times, endings, closers)
   at
