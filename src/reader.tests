@@ -25,6 +25,11 @@ test "reads a title and sections, however they're spaced and capitalized" {
   ]
 }
 
+test "a mark isn't swallowed by the note or the cue on the line above" {
+  above = each("# Twice\r", "cue: Sing\u{2028}")
+  expect read("section: A, 1 bar, page 1\n{above}:|").items.size == 2
+}
+
 test "a refusal quotes its line" {
   expect refusal("\n  chorus")
     == "line 2, \"chorus\": this isn't a section, a mark or a setting that I know"
