@@ -1,3 +1,5 @@
+import ./songs
+
 fn refusal(list: Str) -> Text {
   _ = read(list) catch e { return e.message() }
   "accepted"
@@ -28,6 +30,23 @@ test "reads a title and sections, however they're spaced and capitalized" {
 test "a mark isn't swallowed by the note or the cue on the line above" {
   above = each("# Twice\r", "cue: Sing\u{2028}")
   expect read("section: A, 1 bar, page 1\n{above}:|").items.size == 2
+}
+
+// Unicode's mandatory line breaks.
+const breaks: List<Text> = ["\n", "\r\n", "\r", "\u{b}", "\u{c}", "\u{85}", "\u{2028}", "\u{2029}"]
+
+test "a list reads the same, with the same line numbers, however each of its lines ends" (
+  sketch: songs.Sketch,
+  picks: [u8; 7],
+) {
+  var lines = List<Text>()
+  for line in songs.compose(sketch).lines { lines += ["# A note", line] }
+  var mixed = ""
+  for at, line in lines {
+    mixed.add(line + breaks[Int(picks[at % picks.size]) % breaks.size])
+  }
+
+  expect read(mixed) == read(lines.join("\n"))
 }
 
 test "a refusal quotes its line" {
