@@ -41,6 +41,7 @@
   refused by that Coda.
 - Repeats can't be nested, and an ending that goes back can hold only sections. Each "|:" needs a
   ":|", even if endings that go back by a D.C. or a D.S. come after it.
+- A line ends at any of Unicode's line breaks, such as a lone CR or a line separator.
 - Pages can't go down from one section to the next. Names are compared without regard to case.
 - Jumps that take the same way share one arrow, which has all of their numbers.
 - A refused list leaves the output file as it was.

@@ -10,7 +10,7 @@ pub fn read(list: Str) -> Score {
   claim if succeeds { score.are_pages_in_order(result.sections) }
 
   var reader = Reader {}
-  for index, typed in list.trim_prefix("\u{feff}").lines() {
+  for index, typed in with_plain_breaks(list).lines() {
     text = unicode.words(typed).join(" ")
     if text.is_empty() or text.starts_with("#") { continue }
     reader.add_line(Line { number: index + 1, text })
@@ -21,6 +21,15 @@ pub fn read(list: Str) -> Score {
   }
 
   reader.score
+}
+
+// An editor shows each of these as the end of a line. CR LF has to come before CR.
+const other_breaks: List<Text> = ["\r\n", "\r", "\u{b}", "\u{c}", "\u{85}", "\u{2028}", "\u{2029}"]
+
+fn with_plain_breaks(list: Str) -> Text {
+  var plain: Text = list
+  for other in other_breaks { plain = plain.replace(other, "\n") }
+  plain
 }
 
 type Reader { score: Score = Score {}, name_keys: Set<Text> = Set() }
