@@ -54,6 +54,11 @@ test "the legs are spelled out under the map, with their bars" {
   expect turning.has("Total: 6 bars")
 }
 
+test "a Hebrew name doesn't carry the names after it from right to left" {
+  svg = drawn(shorthand.list("section: בית, 1 bar, page 1; section: גשר, 1 bar, page 1"))
+  expect texts(svg).has("בית\u{200e} › גשר\u{200e}")
+}
+
 // What follows reads the finished SVG as a singer would, from its shapes and words alone.
 
 data SeenArrow { from: Size, to: Size, warning: Text?, is_dashed: Bool }
