@@ -219,3 +219,33 @@ test "the directions give each leg's sections, bars and warning, and then the to
   expect words.join(" ") == expected_words.join(" ")
   expect bars == expected_bars
 }
+
+// Two letters each of Hebrew, Arabic, Syriac, Thaana and Adlam, the joined forms of the first two,
+// and Arabic digits.
+const leftward = "\u{5d0}\u{5ea}\u{627}\u{64a}\u{710}\u{72c}\u{780}\u{7a5}\u{1e900}\u{1e943}"
+  + "\u{fb2a}\u{fefb}\u{661}\u{662}"
+
+// By Unicode's rules for mixed directions, a sign or a number can be carried leftward only if the
+// last letter before it runs leftward. A left-to-right mark counts as a letter.
+test "in any script, each name and each pass in the directions comes to the right of the last" (
+  sketch: songs.Sketch,
+  pick: u8,
+  is_number_first: Bool,
+) {
+  letters = leftward.char_list()
+  letter = letters[Int(pick) % letters.size]
+  var song = reader.read(songs.compose(sketch).list())
+  way = route.plan(song)
+  for index, edit section in song.sections {
+    section.name = if is_number_first { "{index} {letter}" } else { "Part {letter} {index}" }
+  }
+
+  for text in see(draw(song, way, 4)).directions.texts() {
+    var is_leftward = false
+    for c in text.words.chars {
+      if c is '›' | '(' { expect not is_leftward }
+      if c is 'a'..='z' | 'A'..='Z' | '\u{200e}' { is_leftward = false }
+      if c == letter { is_leftward = true }
+    }
+  }
+}
