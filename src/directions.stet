@@ -16,7 +16,8 @@ pub fn write(song: Score, way: Route, left: Int, right: Int) -> Block {
     for pass in way.leg(number) {
       section = song.sections[pass.section]
       bars += section.bars
-      names.push(if pass.is_only { section.name } else { "{section.name} ({pass.ordinal()})" })
+      name = lettering.contain_direction(section.name)
+      names.push(if pass.is_only { name } else { "{name} ({pass.ordinal()})" })
     }
 
     rule(edit page, left, right)

@@ -50,6 +50,18 @@ fn char_width(c: Char) -> Int {
   }
 }
 
+// A viewer carries the signs and numbers after a Hebrew or Arabic word leftward along with it,
+// unless a left-to-right mark ends the run.
+pub fn contain_direction(text: Str) -> Text {
+  if text.chars.any(c => runs_leftward(c)) { "{text}\u{200e}" } else { text }
+}
+
+// These are the blocks that Unicode keeps for such scripts.
+fn runs_leftward(c: Char) -> Bool {
+  Int(c) is 0x590..=0x8ff | 0xfb1d..=0xfdff | 0xfe70..=0xfeff | 0x10800..=0x10fff
+    | 0x1e800..=0x1efff
+}
+
 // Breaks at spaces, and inside a word only if it's too long for a line of its own.
 pub fn Style.wrap(self, text: Str, width: Int) -> List<Text> {
   var lines = List<Text>(), line = "", used = 0
