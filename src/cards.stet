@@ -136,7 +136,8 @@ fn Card.head(self, right: Int) -> Block {
 }
 
 fn Card.cue_indent(self) -> Int {
-  padding + 5 + (@visits.map(visit => Style.strong.width(visit.label())).max() else 0)
+  widths = @visits.map(visit => Style.strong.width(visit.label()))
+  padding + 5 + (widths.max() else panic("every section has a pass"))
 }
 
 // The width at which the name and each cue, with a badge after it, would fit on one line.
