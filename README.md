@@ -57,11 +57,13 @@ and the total. For every list that isn't refused, it's proved that:
 - The total is the sum of the sung sections' bars.
 - Wherever the sung order goes back to an earlier page, there's a jump with a warning of that page.
   No other jump has one.
-- Among the printed marks that the route obeys, each To Coda or Fine comes after the return that
-  activates it, and each return "al Coda" or "al Fine" is followed by its To Coda or Fine.
+- In following the marks, before any cut, each To Coda or Fine that's obeyed comes after the return
+  that activates it, and each return "al Coda" or "al Fine" is followed by its To Coda or Fine. A cut
+  can take out the return and leave the To Coda.
 
 It's also proved that following the marks never goes on forever, whatever the list says, and that
-stretches of arrow that are given the same lane in a gap don't overlap there.
+two stretches of a gap that overlap are never given the same lane. Working out which stretch each
+arrow needs, and drawing it in its lane, are only tested.
 
 Checked on every run, which refuses the list if they don't hold. It's proved that no route gets past
 these checks:
@@ -69,8 +71,9 @@ these checks:
   can still cut across the return and go straight to the coda.
 - The total equals the list's own, if it has one.
 
-Only tested: reading the list, that a sound list is accepted, where each mark jumps to, which mark a
-refusal names, and all that's drawn or printed.
+Only tested: reading the list, that a sound list is accepted, where each mark jumps to, that a Fine
+stops the song, the reason that's given for each jump, which mark a refusal names, that the list is
+never overwritten, and all that's drawn or printed.
 - Songs are made up from their musical form, with endings, returns, cuts and cues. The tests follow
   the arrows in the finished SVG, read the cards, the directions and `--text`, and compare each with
   what the form gives.
@@ -81,4 +84,5 @@ refusal names, and all that's drawn or printed.
   warning. Arrows may cross.
 
 Text widths are estimated for Helvetica and Arial. Only the arrows' labels are tested against
-Helvetica's own widths, and a much wider font could overrun a card.
+Helvetica's own widths. A much wider font, or a long run of a wide letter such as æ, could overrun a
+card.

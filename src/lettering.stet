@@ -1,5 +1,6 @@
 // Measures, wraps and draws text. An SVG can't do its own wrapping, and the reader's font isn't
-// known, so widths are estimated a little above those of Helvetica and Arial.
+// known, so widths are estimated. For ordinary words, they're a little above Helvetica's and
+// Arial's.
 import markup
 import unicode
 

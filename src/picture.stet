@@ -40,7 +40,7 @@ fn sheet(title: Str, contents: Html, width: Int, height: Int) -> Text {
   svg.xml()
 }
 
-// At this scale, four columns fit across A4 or Letter paper.
+// At this scale, four columns fit across A4 or Letter paper, unless their arrows widen them.
 fn millimeters(units: Int) -> Int { (units * 6).ceil_div(25) }
 
 data DrawnMap { drawing: Block, width: Int, left: Int }

@@ -30,7 +30,7 @@ pub fn plan(song: Score) -> Route {
     every at in 1..result.jumps.size { result.jumps[at - 1].step < result.jumps[at].step }
   }
 
-  // What's sung is the trail's sections, less the cuts, so no coda is sung before its return.
+  // The passes are the trail's sections, so until the cuts are made, no coda precedes its return.
   claim if succeeds {
     walk.follow(song.items) returns trail
       and passes.are_passes_of(trail, result.passes)
