@@ -4,9 +4,18 @@
 - **Does a bare D.C. or D.S. "never reach an ending"?** Here it's taken once, and then sung past, as
   musicians do. Only "al Fine" and "al Coda" can miss their ending.
 - **May a cut go straight to the coda?** Here it may, even if it takes out the whole of the return,
-  since the conductor asked for it. So rule 3 goes by the order before cuts.
+  since the conductor asked for it. So rule 3 goes by the order before cuts, and a map can even have
+  a "To Coda" arrow with no return before it. The alternative is to refuse such cuts.
 - **Where does a coda end?** The list doesn't say, so it's taken to run to the next Coda. Of two
-  Codas on one section, the second counts.
+  Codas on one section, the second counts, so their order can decide whether the list is refused.
+  The alternative is to let either return open that section.
+- **What of a mark that the last time round doesn't come past?** If one ending closes with D.S. and
+  a later one with ":|", a return, To Coda or Fine can lie between the Segno and the "|:". It waits
+  for the last time round, so the list is refused, perhaps as never reaching an ending. The
+  alternative is to obey it the last time that the choir does come past it.
+- **How small is "a small SVG"?** Four columns are about 190 mm wide, but a few arrows at one section
+  widen every card, to 230 mm or more, and the height has no limit. The secretary can use
+  `--columns`. The alternative is to drop a column, or shrink the map, until it fits a sheet.
 - **Who states "the stated total of bars"?** The map always states it. The secretary may state one
   too, and the list is refused if the two differ.
 - **Is going back to a facing page a page turn?** The list doesn't say how the copies are bound, so
@@ -17,7 +26,7 @@
 ## Rules that must always hold
 1. If I follow the numbered arrows, I sing exactly the sung order.
 2. The total on the map is the number of bars that I sing.
-3. I'm never sent to the coda before the return that activates it.
+3. The marks never send me to the coda before the return that activates it.
 4. Directions that never reach an ending are refused, and I'm told which mark is at fault.
 5. I'm warned of every backward page turn, and of no other.
 6. I sing nothing that the conductor cut, and lose nothing else.
