@@ -1,27 +1,12 @@
 # Notes
 
 ## Open questions about the spec
-- **Does a bare D.C. or D.S. "never reach an ending"?** Here it's taken once, and then sung past, as
-  musicians do. Only "al Fine" and "al Coda" can miss their ending.
 - **May a cut go straight to the coda?** Here it may, even if it takes out the whole of the return,
   since the conductor asked for it. So rule 3 goes by the order before cuts, and a map can even have
   a "To Coda" arrow with no return before it. The alternative is to refuse such cuts.
-- **Where does a coda end?** The list doesn't say, so it's taken to run to the next Coda. Of two
-  Codas on one section, the second counts, so their order can decide whether the list is refused.
-  The alternative is to let either return open that section.
-- **What of a mark that the last time round doesn't come past?** If one ending closes with D.S. and
-  a later one with ":|", a return, To Coda or Fine can lie between the Segno and the "|:". It waits
-  for the last time round, so the list is refused, perhaps as never reaching an ending. The
-  alternative is to obey it the last time that the choir does come past it.
 - **How small is "a small SVG"?** Four columns are about 190 mm wide, but a few arrows at one section
   widen every card, to 230 mm or more, and the height has no limit. The secretary can use
   `--columns`. The alternative is to drop a column, or shrink the map, until it fits a sheet.
-- **Who states "the stated total of bars"?** The map always states it. The secretary may state one
-  too, and the list is refused if the two differ.
-- **Is going back to a facing page a page turn?** The list doesn't say how the copies are bound, so
-  every jump to an earlier page gets a warning.
-- **How often may a repeat go round?** The spec has no limit, but every pass is drawn, so one slip
-  of the finger could fill the memory. More than 999 times is refused.
 
 ## Rules that must always hold
 1. If I follow the numbered arrows, I sing exactly the sung order.
@@ -41,15 +26,20 @@
   leave nothing to sing.
 - Each return is taken once, unless it closes an ending, when it's taken as often as that ending.
 - A return, a To Coda or a Fine inside a repeat waits for the last time round. If that time round
-  doesn't come past it, the list is refused.
-- A bare D.C. or D.S. doesn't stop at a Fine or take a To Coda. The list has to say "al Fine" or "al Coda".
+  doesn't come past it, the list is refused, perhaps as never reaching an ending.
+- A bare D.C. or D.S. is taken and then sung past, so it can't miss an ending. It doesn't stop at a
+  Fine or take a To Coda. The list has to say "al Fine" or "al Coda".
 - Anything that's never used is refused as a likely slip: a section, a return, a sign, a To Coda, a
   Fine (unless it ends the list), or a cue for a pass that doesn't exist.
 - A Coda has to come after its return, and no repeat may run over both.
+- A coda runs to the next Coda, or else to the end. Of two Codas on one section, the second counts.
 - A list that would reach any of a coda before its return, as by reading on from another coda, is
   refused by that Coda.
 - Repeats can't be nested, and an ending that goes back can hold only sections. Each "|:" needs a
   ":|", even if endings that go back by a D.C. or a D.S. come after it.
+- A repeat that goes round more than 999 times is refused.
+- The map always states the total. The list may state one too, and is refused if the two differ.
+- Every jump to an earlier page gets a warning, even if the two pages face each other.
 - A line ends at any of Unicode's line breaks, such as a lone CR or a line separator.
 - Pages can't go down from one section to the next. Names are compared without regard to case.
 - Jumps that take the same way share one arrow, which has all of their numbers.

@@ -46,6 +46,18 @@ Directions that never reach an ending are refused. Without its `To Coda`, the li
 
     roadmap: line 7, "D.S. al Coda": its To Coda isn't met on the way back here, so the song never reaches an ending
 
+These rules limit a list too:
+- A repeat can go round at most 999 times.
+- A bare `D.C.` or `D.S.` is taken and then sung past. A `To Coda`, or a `Fine` that doesn't end the
+  list, is refused unless a return says `al Coda` or `al Fine`.
+- A coda runs to the next `Coda`, or else to the end. A list whose marks reach any of it before its
+  return is refused.
+- Of two Codas on one section, the second counts, so their order can decide whether it's refused.
+- A return, a `To Coda` or a `Fine` inside a repeat waits for the last time round, and the list is
+  refused if that doesn't come past it. This can happen between a `Segno` and a `|:`, when one ending
+  closes with `D.S.` and a later one with `:|`.
+- A `total` can be left out. If it's given, it has to be the bars that are sung, after the cuts.
+
 ## What's proved, and what's only tested
 
 The proofs start from the list as it has been read, and stop at the route: the sung order, the jumps
