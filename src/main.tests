@@ -1,5 +1,6 @@
 // These tests run the real main on a simulated machine.
 import server/scenarios { CommandResult, read_file, run_command, write_file }
+import ./shorthand
 
 const song = """
   title: Evening
@@ -79,6 +80,26 @@ test "the examples" with scenarios {
       .ends_with("74 bars, 5 jumps, 2 backward page turns\n")
     write_file("hymn", hymn)
     expect run_command("hymn --text").stdout.ends_with("34 bars, 3 jumps, 0 backward page turns\n")
+  })
+}
+
+fn listed(directions: Str) -> Text {
+  ran = run_command("--text", input: shorthand.list(directions))
+  expect ran.exit_code == 0 and ran.stderr == ""
+  ran.stdout
+}
+
+const da_capo = "section: A, 2 bars, page 1; To Coda; section: B, 3 bars, page 2; D.C. al Coda; "
+  + "Coda; section: C, 4 bars, page 3"
+
+const dal_segno = "section: A, 2 bars, page 1; Segno; section: B, 3 bars, page 2; To Coda; "
+  + "section: C, 4 bars, page 3; D.S. al Coda; Coda; section: D, 5 bars, page 4"
+
+test "the jump to the coda is a cut if its return is cut out" with scenarios {
+  with_tool(() => {
+    expect listed("{da_capo}; cut: A, pass 1, through B").lines().has("(1) Cut")
+    expect listed("{dal_segno}; cut: B, pass 1, through C").lines().has("(1) Cut")
+    expect listed("{dal_segno}; cut: C").lines().has("(2) To Coda")
   })
 }
 
