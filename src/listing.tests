@@ -1,10 +1,10 @@
+import random
 import ./reader
+import ./shorthand
 import ./songs
+import ./tangles
 
-test "the listing has each pass with its cue, each jump with its warning, and the total" (
-  sketch: songs.Sketch,
-) {
-  song = songs.compose(sketch)
+fn check_listing(song: songs.Song) {
   var expected = List<Text>()
   for number, leg in song.legs() {
     turn = if leg.back_to_page is some(page) { " - TURN BACK to page {page}" } else { "" }
@@ -12,11 +12,66 @@ test "the listing has each pass with its cue, each jump with its warning, and th
     for pass in leg.passes {
       section = song.sections[pass.section]
       cue = if pass.cue is some(words) { " {words}" } else { "" }
-      expected.push("{section.name} {pass.ordinal()} {section.bars} bars {section.pages()}{cue}")
+      expected.push(
+        "{section.name} {pass.ordinal()} {section.bars.with_noun("bar")} {section.pages()}{cue}"
+      )
     }
   }
 
   listed = reader.read(song.list())
   lines = write(listed, route.plan(listed)).lines().map(line => line.words().list().join(" "))
   expect lines == expected + [song.summary()]
+}
+
+test "the listing has each pass with its cue, each jump with its warning, and the total" (
+  sketch: songs.Sketch,
+) {
+  check_listing(songs.compose(sketch))
+}
+
+// The list as it's sung with no cuts, with the name of each jump that it has then.
+fn uncut_song(list: Str) -> songs.Song {
+  listed = reader.read(list)
+  way = route.plan(listed)
+  var passes = way.sung.map(pass => songs.Pass {
+    section: pass.section,
+    number: pass.number,
+    is_only: pass.is_only,
+    via: none,
+    cue: none,
+  })
+
+  for jump in way.jumps { passes[jump.step].via = jump.reason() }
+  sections = listed.sections.map(section => songs.Printed {
+    name: section.name,
+    bars: section.bars,
+    first_page: section.first_page,
+    last_page: section.last_page,
+  })
+
+  songs.Song { lines: [list], sections, passes }
+}
+
+test "a tangled list is listed by the same rules, whichever of its passes are cut" {
+  set_time_limit(120s)
+  var rng = random.new(1), accepted = 0
+  for seed in 0..5_000 {
+    song = uncut_song(shorthand.list(tangles.make(seed))) catch _ { continue }
+    accepted += 1
+    for _ in 0..8 { check_listing(song.with_cuts(u32(rng.below(1 << 32)))) }
+  }
+
+  expect accepted > 700
+}
+
+test "so is each choice of cuts around a coda" {
+  set_time_limit(120s)
+  directions = each(
+    "A; Segno; B; To Coda; C; D.S. al Coda; Coda; D; D.C.",
+    "A; To Coda; D.C. al Coda; Coda; |:; B; :|",  // Its To Coda only reads on.
+    "A; To Coda; D.C. al Coda; Segno; B; D.C. al Coda; Coda; C; D.S.",  // Two returns share a coda.
+    "A; ending 1; B; D.C.; ending 2; C; To Coda; D; D.C. al Coda with repeats; Coda; E",
+  )
+  song = uncut_song(shorthand.list(directions))
+  for bits in 0..(1 << song.passes.size) { check_listing(song.with_cuts(u32(bits))) }
 }

@@ -37,6 +37,11 @@ pub fn plan(song: Score) -> Route {
       and walk.do_codas_wait(song.items, trail)
   }
 
+  // With the cuts made too, nobody is sent To Coda without having gone back for its return.
+  claim if succeeds {
+    every jump in result.jumps { is_after_its_return(result.passes, result.sung, jump) }
+  }
+
   claim if succeeds { result.sung == result.passes.filter(pass => not pass.is_cut) }
   claim if succeeds {
     passes.are_numbered(result.passes) and passes.are_cuts_right(song, result.passes)
@@ -90,6 +95,29 @@ spec fn is_at_its_step(sung: [Pass], jump: Jump) -> Bool {
   0 < jump.step < sung.size
     and sung[jump.step - 1].section == jump.from
     and sung[jump.step].section == jump.to
+}
+
+spec fn count_sung(all: [Pass]) -> Int { all.count(pass => not pass.is_cut) }
+
+// Whether the latest return "al Coda" after one of these passes is for this coda, and the sung
+// order goes back where that return falls.
+spec fn has_gone_back_for(coda: Count, so_far: [Pass], sung: [Pass]) -> Bool {
+  last = so_far.last() else return false
+  if last.next_mark?.symbol is some(:go_back(back)) and back.goal is some(:coda(number)) {
+    step = count_sung(so_far)
+    return number == coda and 0 < step < sung.size and sung[step].section <= sung[step - 1].section
+  }
+
+  has_gone_back_for(coda, so_far[..so_far.size - 1], sung)
+}
+
+spec fn is_after_its_return(all: [Pass], sung: [Pass], jump: Jump) -> Bool {
+  some(:to_coda(coda)) = jump.mark?.symbol else return true
+  any at, pass in all {
+    not pass.is_cut
+      and count_sung(all[..at]) + 1 == jump.step
+      and has_gone_back_for(coda, all[..at], sung)
+  }
 }
 
 spec fn bars_in(sections: [Section], sung: [Pass]) -> Int {

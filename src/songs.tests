@@ -104,18 +104,29 @@ pub fn Song.legs(self) -> List<Leg> {
 
 fn Song.jump(self, from: Size, to: Size) -> Leg {
   (left, reached) = (@passes[from].section, @passes[to].section)
-  is_cut = to > from + 1
+  has_no_return = @has_lost_its_return(from + 1)
+  is_cut = to > from + 1 or has_no_return
   page = @sections[reached].first_page
   Leg {
     passes: [@passes[to]],
     reason: match @passes[from + 1].via {
       some(mark) if not is_cut => mark
-      some(mark) if reached <= left => "{mark}, then cut"
+      some(mark) if reached <= left and not has_no_return => "{mark}, then cut"
       else => "Cut"
     },
     back_to_page: if page < @sections[left].last_page { page } else { none },
     is_cut,
   }
+}
+
+// Whether a To Coda leads to this pass, and the return before that is cut out.
+fn Song.has_lost_its_return(self, at: Size) -> Bool {
+  if not (@passes[at].via else "").starts_with("To Coda") { return false }
+  falls = @passes[..at].find_last_where(pass => (pass.via else "").contains(" al Coda"))
+    else panic("a To Coda has a return")
+  last = @passes[..falls].last_where(pass => not pass.is_cut) else return true
+  @passes[falls..].first_where(pass => not pass.is_cut) is some(next)
+    and next.section > last.section
 }
 
 pub fn Song.bars(self, sung: [Pass]) -> Int { sung.sum(pass => @sections[pass.section].bars) }
@@ -170,10 +181,14 @@ pub fn compose(sketch: Sketch) -> Song {
     }
   }
 
-  for at in 0..order.size {
-    if has_bit(sketch.cut_bits.0 & sketch.cut_bits.1, at) {
-      song.add_cut(song.place(at), index => index == at)
-    }
+  song.with_cuts(sketch.cut_bits.0 & sketch.cut_bits.1)
+}
+
+// Cuts each pass that has its bit set.
+pub fn Song.with_cuts(self, bits: u32) -> Song {
+  var song = self
+  for at in 0..@passes.size {
+    if has_bit(bits, at) { song.add_cut(@place(at), index => index == at) }
   }
 
   song
