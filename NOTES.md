@@ -1,9 +1,6 @@
 # Notes
 
 ## Open questions about the spec
-- **May a cut go straight to the coda?** Here it may, even if it takes out the whole of the return,
-  since the conductor asked for it. So rule 3 goes by the order before cuts, and a map can even have
-  a "To Coda" arrow with no return before it. The alternative is to refuse such cuts.
 - **How small is "a small SVG"?** Four columns are about 190 mm wide, but a few arrows at one section
   widen every card, to 230 mm or more, and the height has no limit. The secretary can use
   `--columns`. The alternative is to drop a column, or shrink the map, until it fits a sheet.
@@ -11,7 +8,8 @@
 ## Rules that must always hold
 1. If I follow the numbered arrows, I sing exactly the sung order.
 2. The total on the map is the number of bars that I sing.
-3. The marks never send me to the coda before the return that activates it.
+3. The marks never send me to the coda before the return that activates it. I'm sent "To Coda" only
+   after I've gone back for that return, with cuts too.
 4. Directions that never reach an ending are refused, and I'm told which mark is at fault.
 5. I'm warned of every backward page turn, and of no other.
 6. I sing nothing that the conductor cut, and lose nothing else.
@@ -20,6 +18,8 @@
 ## Other rules
 - A cut removes passes from the order that the printed marks give, and the marks stay in force. So
   cutting a bridge doesn't cut the D.S. at its end, and a cut may lead straight to the coda.
+- A return is cut out if nothing is sung before it, or if the next section sung is printed later than
+  the last one sung. The jump that starts with its To Coda is then dashed, and named just "Cut".
 - Passes are numbered before cuts: verse 3 is still the 3rd when verse 2 is cut.
 - A cut's stretch has to name its first pass if that section has several. Its end, with no pass, is
   the next time that section comes, counting the first pass itself. Cuts may overlap, but can't

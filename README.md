@@ -70,8 +70,9 @@ and the total. For every list that isn't refused, it's proved that:
 - Wherever the sung order goes back to an earlier page, there's a jump with a warning of that page.
   No other jump has one.
 - In following the marks, before any cut, each To Coda or Fine that's obeyed comes after the return
-  that activates it, and each return "al Coda" or "al Fine" is followed by its To Coda or Fine. A cut
-  can take out the return and leave the To Coda.
+  that activates it, and each return "al Coda" or "al Fine" is followed by its To Coda or Fine.
+- With the cuts made too, a jump obeys a To Coda only if the latest return "al Coda" is its own, and
+  the sung order goes back where that return falls. That it's called "Cut" otherwise is only tested.
 
 It's also proved that following the marks never goes on forever, whatever the list says, and that
 two stretches of a gap that overlap are never given the same lane. Working out which stretch each

@@ -29,7 +29,7 @@ test "the listing has each pass with its cue, each jump with its warning, and th
   check_listing(songs.compose(sketch))
 }
 
-// The list as it's sung with no cuts, with the name of each jump that it has then.
+// The list as it's sung with no cuts, with the name of each mark that's obeyed.
 fn uncut_song(list: Str) -> songs.Song {
   listed = reader.read(list)
   way = route.plan(listed)
@@ -41,7 +41,11 @@ fn uncut_song(list: Str) -> songs.Song {
     cue: none,
   })
 
-  for jump in way.jumps { passes[jump.step].via = jump.reason() }
+  // This goes by the marks, since one that only leads to the next section has a name but no jump.
+  for step in 1..passes.size {
+    passes[step].via = way.sung[step - 1].next_mark.map(mark => route.jump_name(mark))
+  }
+
   sections = listed.sections.map(section => songs.Printed {
     name: section.name,
     bars: section.bars,

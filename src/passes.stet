@@ -16,7 +16,9 @@ pub fn list(song: Score) -> List<Pass> {
   proved require score.are_names_distinct(song.sections)
   claim if succeeds { are_numbered(result) and are_cuts_right(song, result) }
   claim if succeeds {
-    walk.follow(song.items) returns trail and are_passes_of(trail, result)
+    walk.follow(song.items) returns trail
+      and are_passes_of(trail, result)
+      and walk.do_codas_wait(song.items, trail)
   }
 
   var all = number(walk.follow(song.items))

@@ -7,7 +7,7 @@ pub data Jump {
   from: Size,    // the section that it leaves at the end of
   to: Size,      // the section that it lands at the start of
   step: Size,    // where it lands in the sung order
-  mark: Item?,   // the printed mark that it starts with, if any
+  mark: Item?,   // the printed mark that it starts by obeying, if any
   is_cut: Bool,  // whether it leaves out something that's printed
   back_to_page: Count?,
 }
@@ -142,24 +142,58 @@ spec fn turns_back(sections: [Section], from: Pass, to: Pass) -> Bool {
 
 // Drops the passes that are cut, and adds a jump wherever the choir doesn't just read on.
 fn join_up(sections: [Section], all: [Pass]) -> (List<Pass>, List<Jump>) {
-  var sung = List<Pass>(), jumps = List<Jump>()
+  claim result.0 == all.filter(pass => not pass.is_cut) and leads_through(result.1, result.0)
+  claim every at in 1..result.1.size { result.1[at - 1].step < result.1[at].step }
+  claim every jump in result.1 {
+    is_at_its_step(result.0, jump)
+      and is_warning_right(sections, jump)
+      and is_after_its_return(all, result.0, jump)
+  }
+
+  claim every step in 1..result.0.size {
+    result.0[step].section == result.0[step - 1].section + 1
+      or any jump in result.1 { jump.step == step }
+  }
+
+  sung = all.filter(pass => not pass.is_cut)
+  var jumps = List<Jump>(), step: Size = 0
+  var active_coda: Count? = none  // the one that the choir has gone back for
   for at, pass in all {
-    if pass.is_cut { continue }
-    if sung.last() is some(before) and pass.section != before.section + 1 {
-      jumps.push(Jump {
-        from: before.section,
-        to: pass.section,
-        step: sung.size,
-        mark: before.next_mark,
-        is_cut: all[at - 1].is_cut,
-        back_to_page: backward_turn(sections[before.section], sections[pass.section]),
-      })
+    invariant step == count_sung(all[..at])
+    invariant step <= sung.size and sung[..step] == all[..at].filter(each => not each.is_cut)
+    invariant leads_through(jumps, sung[..min(step + 1, sung.size)])
+    invariant if active_coda is some(coda) { has_gone_back_for(coda, all[..at], sung) }
+    invariant every jump in jumps { is_after_its_return(all, sung, jump) }
+    invariant every jump in jumps { jump.step <= step and is_at_its_step(sung, jump) }
+    invariant every done in 1..min(step + 1, sung.size) {
+      sung[done].section == sung[done - 1].section + 1 or any jump in jumps { jump.step == done }
     }
 
-    sung.push(pass)
+    if not pass.is_cut { step += 1 }
+    symbol = pass.next_mark?.symbol
+    if symbol is some(:go_back(back)) and back.goal is some(:coda(number)) {
+      active_coda = if goes_back_at(sung, step) { number } else { none }
+    }
+
+    if pass.is_cut or step == sung.size { continue }
+    next = sung[step]
+    if next.section == pass.section + 1 { continue }
+    is_return_cut_out = symbol is some(:to_coda(coda)) and active_coda != coda
+    jumps.push(Jump {
+      from: pass.section,
+      to: next.section,
+      step,
+      mark: if is_return_cut_out { none } else { pass.next_mark },
+      is_cut: is_return_cut_out or all[at + 1].is_cut,
+      back_to_page: backward_turn(sections[pass.section], sections[next.section]),
+    })
   }
 
   (sung, jumps)
+}
+
+fn goes_back_at(sung: [Pass], step: Size) -> Bool {
+  0 < step < sung.size and sung[step].section <= sung[step - 1].section
 }
 
 fn backward_turn(from: Section, to: Section) -> Count? {
@@ -167,6 +201,8 @@ fn backward_turn(from: Section, to: Section) -> Count? {
 }
 
 fn total_bars(sections: [Section], sung: [Pass]) -> Int {
+  claim if succeeds { result == bars_in(sections, sung) }
+
   var total = 0
   for pass in sung {
     total = total.checked_add(sections[pass.section].bars)
@@ -188,7 +224,11 @@ pub fn Jump.reason(self) -> Text {
   // "Repeat, then cut" would be a puzzling name for an arrow that points forward.
   if @is_cut and @to > @from { return "Cut" }
   mark = @mark else return "Cut"
-  name = match mark.symbol {
+  if @is_cut { "{jump_name(mark)}, then cut" } else { jump_name(mark) }
+}
+
+pub fn jump_name(mark: Item) -> Text {
+  match mark.symbol {
     :repeat_end(_) => "Repeat"
     :ending(numbers) => "To ending {score.number_ranges(numbers)}"
     :go_back(back) => back.name()
@@ -196,8 +236,6 @@ pub fn Jump.reason(self) -> Text {
     :fine | :section(_) | :repeat_start | :segno(_) | :coda(_) =>
       panic("only a jump's mark is kept")
   }
-
-  if @is_cut { "{name}, then cut" } else { name }
 }
 
 pub fn Route.summary(self) -> Text {
