@@ -83,6 +83,15 @@ test "the examples" with scenarios {
   })
 }
 
+test "the examples' directions say where each cut leads to" with scenarios {
+  with_tool(() => {
+    write_file("harbour", harbour_lights)
+    expect run_command("harbour").stdout.contains(">Cut to Bridge<")
+    write_file("hymn", hymn)
+    expect run_command("hymn").stdout.contains(">Repeat, then cut to Verse (5th) › Amen<")
+  })
+}
+
 fn listed(directions: Str) -> Text {
   ran = run_command("--text", input: shorthand.list(directions))
   expect ran.exit_code == 0 and ran.stderr == ""

@@ -47,7 +47,7 @@ test "the legs are spelled out under the map, with their bars" {
   expect texts(between(svg, "<g class='directions'", "Read on"))[..9] == [
     "2 bars", "START", "B (1st)",
     "2 bars", "1", "Repeat: B (2nd)",
-    "4 bars", "2", "Cut: D",
+    "4 bars", "2", "Cut to D",
   ]
   turning = texts(drawn(shorthand.list("A; B; D.C.")))
   expect turning.has("D.C.: A (2nd) › B (2nd)") and turning.has("Turn back to page 1")
