@@ -195,7 +195,8 @@ test "the directions give each leg's sections, bars and warning, and then the to
     })
 
     expected_bars.push("{label}: {song.bars(leg.passes)} bars")
-    expected_words.push(if number == 0 { label } else { "{label} {leg.reason}:" })
+    link = if leg.reason.lower_ascii().ends_with("cut") { " to" } else { ":" }
+    expected_words.push(if number == 0 { label } else { "{label} {leg.reason}{link}" })
     expected_words.push(names.join(" › "))
     if leg.back_to_page is some(page) { expected_words.push("Turn back to page {page}") }
   }
