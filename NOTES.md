@@ -20,6 +20,7 @@
   cutting a bridge doesn't cut the D.S. at its end, and a cut may lead straight to the coda.
 - A return is cut out if nothing is sung before it, or if the next section sung is printed later than
   the last one sung. The jump that starts with its To Coda is then dashed, and named just "Cut".
+- The directions say where a cut leads, as in "Cut to Bridge". Any other jump has a colon there.
 - Passes are numbered before cuts: verse 3 is still the 3rd when verse 2 is cut.
 - A cut's stretch has to name its first pass if that section has several. Its end, with no pass, is
   the next time that section comes, counting the first pass itself. Cuts may overlap, but can't

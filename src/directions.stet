@@ -31,7 +31,8 @@ pub fn write(song: Score, way: Route, left: Int, right: Int) -> Block {
 
     jump = way.jumps[number - 1]
     page.shapes.push(glyphs.badge("{number}", left + badge_width / 2, y, glyphs.jump_color(jump)))
-    page.write("{jump.reason()}: {names.join(" › ")}", :body, indent, words_right)
+    link = if jump.is_cut { " to " } else { ": " }
+    page.write("{jump.reason()}{link}{names.join(" › ")}", :body, indent, words_right)
     if jump.back_to_page is some(target) {
       page.shapes.push(glyphs.warning(indent - 1, page.next_line(:warning)))
       page.write("Turn back to page {target}", :warning, indent + glyphs.warning_width, words_right)
