@@ -76,10 +76,43 @@ const hymn: [u8] = embed "../examples/hymn.txt"
 test "the examples" with scenarios {
   with_tool(() => {
     write_file("harbour", harbour_lights)
-    expect run_command("harbour --text").stdout
-      .ends_with("74 bars, 5 jumps, 2 backward page turns\n")
+    expect run_command("harbour --text").stdout == """
+      Harbour Lights
+          Intro        1st   4 bars  p. 1
+          Verse        1st   8 bars  pp. 1–2  The boats come home
+          Chorus       1st   8 bars  p. 2     Shine, harbour lights
+          Turnaround   1st   2 bars  p. 3
+      (1) Repeat - TURN BACK to page 1
+          Verse        2nd   8 bars  pp. 1–2  The nets are dry
+          Chorus       2nd   8 bars  p. 2     Shine, harbour lights
+      (2) To ending 2
+          Link         1st   2 bars  p. 3
+      (3) Cut
+      Leave out: Piano solo
+          Bridge       1st  12 bars  pp. 3–4  Far from the shore
+      (4) D.S. al Coda - TURN BACK to page 1
+          Verse        3rd   8 bars  pp. 1–2  And when I sail (softly)
+          Chorus       3rd   8 bars  p. 2     Shine, harbour lights
+      (5) To Coda
+          Last chorus  1st   6 bars  p. 5     Shine on, shine on
+      74 bars, 5 jumps, 2 backward page turns
+
+      """
     write_file("hymn", hymn)
-    expect run_command("hymn --text").stdout.ends_with("34 bars, 3 jumps, 0 backward page turns\n")
+    expect run_command("hymn --text").stdout == """
+      Now the Day Is Over
+          Verse  1st  8 bars  p. 12  Now the day is over
+      (1) Repeat
+          Verse  2nd  8 bars  p. 12  Now the darkness gathers
+      (2) Repeat
+          Verse  3rd  8 bars  p. 12  Jesus, give the weary
+      (3) Repeat, then cut
+      Leave out: Verse (4th)
+          Verse  5th  8 bars  p. 12  When the morning wakens
+          Amen   1st  2 bars  p. 12
+      34 bars, 3 jumps, 0 backward page turns
+
+      """
   })
 }
 
@@ -106,9 +139,70 @@ const dal_segno = "section: A, 2 bars, page 1; Segno; section: B, 3 bars, page 2
 
 test "the jump to the coda is a cut if its return is cut out" with scenarios {
   with_tool(() => {
-    expect listed("{da_capo}; cut: A, pass 1, through B").lines().has("(1) Cut")
-    expect listed("{dal_segno}; cut: B, pass 1, through C").lines().has("(1) Cut")
-    expect listed("{dal_segno}; cut: C").lines().has("(2) To Coda")
+    expect listed("{da_capo}; cut: A, pass 1, through B") == """
+      Leave out: A (1st), B
+          A  2nd  2 bars  p. 1
+      (1) Cut
+          C  1st  4 bars  p. 3
+      6 bars, 1 jump, 0 backward page turns
+
+      """
+    expect listed("{dal_segno}; cut: B, pass 1, through C") == """
+          A  1st  2 bars  p. 1
+      Leave out: B (1st), C
+          B  2nd  3 bars  p. 2
+      (1) Cut
+          D  1st  5 bars  p. 4
+      10 bars, 1 jump, 0 backward page turns
+
+      """
+    expect listed("{dal_segno}; cut: C") == """
+          A  1st  2 bars  p. 1
+          B  1st  3 bars  p. 2
+      (1) Cut
+      Leave out: C
+          B  2nd  3 bars  p. 2
+      (2) To Coda
+          D  1st  5 bars  p. 4
+      13 bars, 2 jumps, 0 backward page turns
+
+      """
+  })
+}
+
+test "a cut that has no arrow still has a note" with scenarios {
+  with_tool(() => {
+    expect listed("{dal_segno}; cut: B, pass 2") == """
+          A  1st  2 bars  p. 1
+          B  1st  3 bars  p. 2
+          C  1st  4 bars  p. 3
+      Ignore D.S. al Coda after C. Leave out: B (2nd)
+          D  1st  5 bars  p. 4
+      14 bars, 0 jumps, 0 backward page turns
+
+      """
+    expect listed("{dal_segno}; cut: A; cut: D") == """
+      Leave out: A
+          B  1st  3 bars  p. 2
+          C  1st  4 bars  p. 3
+      (1) D.S. al Coda - TURN BACK to page 2
+          B  2nd  3 bars  p. 2
+      Stop after B (2nd). Leave out: D
+      10 bars, 1 jump, 1 backward page turn
+
+      """
+    repeats = "|:; section: A, 2 bars, page 1; :|; |:; section: B, 3 bars, page 2; :|; "
+      + "section: C, 4 bars, page 3; section: D, 5 bars, page 4"
+    expect listed("{repeats}; cut: A, pass 2; cut: C; cut: B, pass 2") == """
+          A  1st  2 bars  p. 1
+      Ignore Repeat after A (1st). Leave out: A (2nd)
+          B  1st  3 bars  p. 2
+      (1) Cut
+      Leave out: B (2nd), C
+          D  1st  5 bars  p. 4
+      10 bars, 1 jump, 0 backward page turns
+
+      """
   })
 }
 

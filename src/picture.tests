@@ -44,14 +44,19 @@ test "the title and the total are at the top" {
 
 test "the legs are spelled out under the map, with their bars" {
   svg = drawn(shorthand.list("A; |:; B; :|; C; D; cut: C; cut: A"))
-  expect texts(between(svg, "<g class='directions'", "Read on"))[..9] == [
-    "2 bars", "START", "B (1st)",
+  expect texts(between(svg, "<g class='directions'", "Read on"))[..11] == [
+    "2 bars", "START", "B (1st)", "Leave out: A",
     "2 bars", "1", "Repeat: B (2nd)",
-    "4 bars", "2", "Cut to D",
+    "4 bars", "2", "Cut to D", "Leave out: C",
   ]
   turning = texts(drawn(shorthand.list("A; B; D.C.")))
   expect turning.has("D.C.: A (2nd) › B (2nd)") and turning.has("Turn back to page 1")
   expect turning.has("Total: 6 bars")
+}
+
+test "the directions say which mark to ignore" {
+  svg = drawn(shorthand.list("A; Segno; B; To Coda; C; D.S. al Coda; Coda; D; cut: B, pass 2"))
+  expect texts(svg).has("Ignore D.S. al Coda after C. Leave out: B (2nd)")
 }
 
 test "a Hebrew name doesn't carry the names after it from right to left" {
