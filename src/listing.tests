@@ -10,6 +10,7 @@ fn check_listing(song: songs.Song) {
     turn = if leg.back_to_page is some(page) { " - TURN BACK to page {page}" } else { "" }
     if number > 0 { expected.push("({number}) {leg.reason}{turn}") }
     for pass in leg.passes {
+      if song.note_before(pass) is some(note) { expected.push(note) }
       section = song.sections[pass.section]
       cue = if pass.cue is some(words) { " {words}" } else { "" }
       expected.push(
@@ -18,12 +19,13 @@ fn check_listing(song: songs.Song) {
     }
   }
 
+  if song.note_before(none) is some(note) { expected.push(note) }
   listed = reader.read(song.list())
   lines = write(listed, route.plan(listed)).lines().map(line => line.words().list().join(" "))
   expect lines == expected + [song.summary()]
 }
 
-test "the listing has each pass with its cue, each jump with its warning, and the total" (
+test "the listing has each pass with its cue, each jump with its warning, each note and the total" (
   sketch: songs.Sketch,
 ) {
   check_listing(songs.compose(sketch))

@@ -186,7 +186,7 @@ test "each card has its marks, and each of its passes with the cue and the jump 
   }
 }
 
-test "the directions give each leg's sections, bars and warning, and then the total" (
+test "the directions give each leg's sections, bars, warning and notes, and then the total" (
   sketch: songs.Sketch,
   columns: Columns,
 ) {
@@ -194,18 +194,16 @@ test "the directions give each leg's sections, bars and warning, and then the to
   var expected_words = List<Text>(), expected_bars = List<Text>()
   for number, leg in song.legs() {
     label = if number == 0 { "START" } else { "{number}" }
-    names = leg.passes.map(pass => {
-      name = song.sections[pass.section].name
-      if pass.is_only { name } else { "{name} ({pass.ordinal()})" }
-    })
-
+    names = leg.passes.map(pass => song.label(pass))
     expected_bars.push("{label}: {song.bars(leg.passes)} bars")
     link = if leg.reason.lower_ascii().ends_with("cut") { " to" } else { ":" }
     expected_words.push(if number == 0 { label } else { "{label} {leg.reason}{link}" })
     expected_words.push(names.join(" › "))
     if leg.back_to_page is some(page) { expected_words.push("Turn back to page {page}") }
+    expected_words += leg.passes.filter_map(pass => song.note_before(pass))
   }
 
+  if song.note_before(none) is some(note) { expected_words.push(note) }
   expected_words.push("Total: {song.bars(song.sung()).with_commas()} bars")
 
   // A leg's bars are set against the right edge, level with its number. The key is left out.
@@ -249,7 +247,7 @@ test "in any script, each name and each pass in the directions comes to the righ
   for text in see(draw(song, way, 4)).directions.texts() {
     var is_leftward = false
     for c in text.words.chars {
-      if c is '›' | '(' { expect not is_leftward }
+      if c is '›' | '(' | ',' | '.' { expect not is_leftward }
       if c is 'a'..='z' | 'A'..='Z' | '\u{200e}' { is_leftward = false }
       if c == letter { is_leftward = true }
     }
