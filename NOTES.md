@@ -14,6 +14,7 @@
 5. I'm warned of every backward page turn, and of no other.
 6. I sing nothing that the conductor cut, and lose nothing else.
 7. I can trace every arrow: none runs through a section, along another arrow or over a number.
+8. The notes name every pass that's cut, once, and none that I sing.
 
 ## Other rules
 - A cut removes passes from the order that the printed marks give, and the marks stay in force. So
@@ -21,6 +22,14 @@
 - A return is cut out if nothing is sung before it, or if the next section sung is printed later than
   the last one sung. The jump that starts with its To Coda is then dashed, and named just "Cut".
 - The directions say where a cut leads, as in "Cut to Bridge". Any other jump has a colon there.
+- Each unbroken run of cut passes has one note, which names them in the order before cuts. A name
+  has its pass in brackets, unless the section has only one before cuts.
+- A note starts with "Stop after" if nothing is sung after the run. It starts with "Ignore" if the
+  choir reads on past a mark that makes a jump without cuts, and gives that jump's name. A mark that
+  only leads to the next section makes no jump.
+- In `--text`, a note is an unindented line where the run falls, after any jump's line. In the
+  directions, it's under the leg that holds the next pass sung, or else the last leg, and after that
+  leg's page warning.
 - Passes are numbered before cuts: verse 3 is still the 3rd when verse 2 is cut.
 - A cut's stretch has to name its first pass if that section has several. Its end, with no pass, is
   the next time that section comes, counting the first pass itself. Cuts may overlap, but can't

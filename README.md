@@ -12,6 +12,16 @@ jumps, a warning at each backward page turn, and the total of bars.
 With no file, it reads standard input. It exits with 1 if the list is refused, 2 if the list can't
 be read or an option is wrong, and 3 if the output can't be written.
 
+## Cuts
+
+A cut's arrow is dashed, and the directions under the map say where it leads, as in "Cut to Bridge".
+If the cuts take out a return, the jump from its `To Coda` is a cut too. Each unbroken run of cut
+passes has a note, in the directions and in `--text`:
+
+    Leave out: Bridge (2nd), Solo
+    Ignore D.S. al Coda after Bridge. Leave out: Verse (2nd)
+    Stop after Verse (2nd). Leave out: Amen
+
 ## The list
 
 Write one thing on each line, in the order that it's printed in the score:
@@ -60,12 +70,14 @@ These rules limit a list too:
 
 ## What's proved, and what's only tested
 
-The proofs start from the list as it has been read, and stop at the route: the sung order, the jumps
-and the total. For every list that isn't refused, it's proved that:
+The proofs start from the list as it has been read, and stop at the route: the sung order, the jumps,
+what's left out and the total. For every list that isn't refused, it's proved that:
 - Reading on from the start and taking the route's jumps in number order gives exactly the sung order.
 - The sung order is the sections that following the marks comes to, less the passes that the cuts
   name and no others. That covers whole sections, single passes, stretches and cuts that overlap.
   Passes are numbered before any is cut.
+- The runs that the notes are written from hold every pass that's cut, once and where it falls, and
+  none that's sung. The notes' words, and where they're printed, are only tested.
 - The total is the sum of the sung sections' bars.
 - Wherever the sung order goes back to an earlier page, there's a jump with a warning of that page.
   No other jump has one.

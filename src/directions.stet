@@ -1,7 +1,9 @@
-// Spells the route out under the map: a line for each leg, with its bars, and then how to read it.
+// Spells the route out under the map: a line for each leg, with its bars and its notes, and then
+// how to read it.
 import ./glyphs
 import ./lettering { Block, Style }
-import ./route { Route }
+import ./notes
+import ./route { Jump, Route }
 import ./score { Score }
 
 const gap = 10
@@ -11,38 +13,49 @@ pub fn write(song: Score, way: Route, left: Int, right: Int) -> Block {
   badge_width = glyphs.badge_width("START")
   indent = left + badge_width + gap
   words_right = right - Style.strong.width(way.bars.with_noun("bar")) - gap
+  names = song.sections.map(section => lettering.contain_direction(section.name))
+  var step = 0
   for number in 0..=way.jumps.size {
-    var names = List<Text>(), bars = 0
-    for pass in way.leg(number) {
-      section = song.sections[pass.section]
-      bars += section.bars
-      name = lettering.contain_direction(section.name)
-      names.push(if pass.is_only { name } else { "{name} ({pass.ordinal()})" })
-    }
+    leg = way.leg(number)
+    labels = leg.map(pass => pass.label(names)).join(" › ")
+    bars = leg.sum(pass => song.sections[pass.section].bars)
 
     rule(edit page, left, right)
     y = page.next_line(:body)
     page.shapes.push(Style.body.draw(bars.with_noun("bar"), right, y, :end))
     if number == 0 {
       page.shapes.push(glyphs.badge("START", left + badge_width / 2, y, glyphs.green))
-      page.write(names.join(" › "), :body, indent, words_right)
-      continue
+      page.write(labels, :body, indent, words_right)
+    } else {
+      jump = way.jumps[number - 1]
+      page.shapes.push(glyphs.badge("{number}", left + badge_width / 2, y, glyphs.jump_color(jump)))
+      write_jump(edit page, jump, labels, indent, words_right)
     }
 
-    jump = way.jumps[number - 1]
-    page.shapes.push(glyphs.badge("{number}", left + badge_width / 2, y, glyphs.jump_color(jump)))
-    link = if jump.is_cut { " to " } else { ": " }
-    page.write("{jump.reason()}{link}{names.join(" › ")}", :body, indent, words_right)
-    if jump.back_to_page is some(target) {
-      page.shapes.push(glyphs.warning(indent - 1, page.next_line(:warning)))
-      page.write("Turn back to page {target}", :warning, indent + glyphs.warning_width, words_right)
+    // The last leg also has the note for what's cut after it.
+    end = step + leg.size + if number == way.jumps.size { 1 } else { 0 }
+    for each in step..end {
+      if notes.before(each, way, names) is some(note) {
+        page.write(note, :body, indent, words_right)
+      }
     }
+
+    step = end
   }
 
   rule(edit page, left, right)
   page.write("Total: {way.bars.with_noun("bar")}", :strong, left, right, :end)
   if not way.jumps.is_empty() { page.write(key(way), :note, left, right) }
   Block { height: page.height, shapes: ["<g class='directions'>\n{page.shapes}</g>\n"] }
+}
+
+fn write_jump(edit page: Block, jump: Jump, labels: Str, left: Int, right: Int) {
+  link = if jump.is_cut { " to " } else { ": " }
+  page.write("{jump.reason()}{link}{labels}", :body, left, right)
+  if jump.back_to_page is some(target) {
+    page.shapes.push(glyphs.warning(left - 1, page.next_line(:warning)))
+    page.write("Turn back to page {target}", :warning, left + glyphs.warning_width, right)
+  }
 }
 
 fn key(way: Route) -> Text {

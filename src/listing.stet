@@ -1,16 +1,18 @@
 // The sung order as plain text, for checking against the score.
 import printf
 import unicode
+import ./notes
 import ./route { Route }
 import ./score { Score }
 
 pub fn write(song: Score, way: Route) -> Text {
+  names = song.sections.map(section => safe(section.name))
   var rows = List<List<Text>>()
   for pass in way.sung {
     section = song.sections[pass.section]
     cue = safe(section.cue(pass.number) else "")
     rows.push([
-      safe(section.name),
+      names[pass.section],
       pass.ordinal(),
       section.bars.with_noun("bar"),
       section.pages(),
@@ -29,9 +31,11 @@ pub fn write(song: Score, way: Route) -> Text {
       text.add("\n")
     }
 
+    if notes.before(step, way, names) is some(note) { text.add("{note}\n") }
     text.add("    {row.trim_end()}\n")
   }
 
+  if notes.before(way.sung.size, way, names) is some(note) { text.add("{note}\n") }
   "{text}{way.summary()}\n"
 }
 

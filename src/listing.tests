@@ -81,3 +81,9 @@ test "so is each choice of cuts around a coda" {
   song = uncut_song(shorthand.list(directions))
   for bits in 0..(1 << song.passes.size) { check_listing(song.with_cuts(u32(bits))) }
 }
+
+test "a note can't send control characters to the terminal" {
+  song = reader.read(shorthand.list("A; section: B\u{1b}, 1 bar, page 1; cut: B\u{1b}"))
+  text = write(song, route.plan(song))
+  expect text.contains("Leave out: B") and not text.contains("\u{1b}")
+}

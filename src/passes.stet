@@ -184,6 +184,11 @@ fn too_few_passes(line: Line, name: Str, count: Int) -> score.Refusal {
   line.refusal("{name} has only {count.with_noun("pass", "passes")}")
 }
 
+// Returns "Verse (2nd)", or "Bridge" for an only pass. `names` has each section's name.
+pub fn Pass.label(self, names: [Text]) -> Text {
+  if @is_only { names[@section] } else { "{names[@section]} ({@ordinal()})" }
+}
+
 // Returns "1st", "2nd" and so on.
 pub fn Pass.ordinal(self) -> Text { "{@number}{suffix(@number / 10 % 10, @number % 10)}" }
 

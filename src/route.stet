@@ -15,7 +15,8 @@ pub data Jump {
 pub data Route {
   passes: List<Pass>,  // with the ones that are cut
   sung: List<Pass>,
-  jumps: List<Jump>,  // jump number 1 comes first
+  left_out: List<List<Pass>>,  // what's cut just before each pass that's sung, and then at the end
+  jumps: List<Jump>,           // jump number 1 comes first
   bars: Int,
 }
 
@@ -47,6 +48,13 @@ pub fn plan(song: Score) -> Route {
     passes.are_numbered(result.passes) and passes.are_cuts_right(song, result.passes)
   }
 
+  // The notes have every pass that's cut, once and where it falls, and none that's sung.
+  claim if succeeds {
+    result.left_out.flat_map(run => run) == result.passes.filter(pass => pass.is_cut)
+      and result.left_out.size == result.sung.size + 1
+      and put_back(result.left_out, result.sung) == result.passes
+  }
+
   claim if succeeds { result.bars == bars_in(song.sections, result.sung) }
   claim if succeeds and song.total is some(stated) { result.bars == stated.bars }
   claim if succeeds {
@@ -68,7 +76,7 @@ pub fn plan(song: Score) -> Route {
     fail stated.line.refusal("the sung order comes to {bars.with_noun("bar")}")
   }
 
-  Route { passes: all, sung, jumps, bars }
+  Route { passes: all, sung, left_out: runs_left_out(all), jumps, bars }
 }
 
 // The sections that a singer goes through, who reads on from `start` to the tail of each jump in
@@ -118,6 +126,13 @@ spec fn is_after_its_return(all: [Pass], sung: [Pass], jump: Jump) -> Bool {
       and count_sung(all[..at]) + 1 == jump.step
       and has_gone_back_for(coda, all[..at], sung)
   }
+}
+
+// The sung passes, with a run before each of them and one after the last.
+spec fn put_back(runs: [List<Pass>], sung: [Pass]) -> List<Pass> {
+  run = runs.last() else return []
+  last = sung.last() else return run
+  put_back(runs[..runs.size - 1], sung[..sung.size - 1]) + [last] + run
 }
 
 spec fn bars_in(sections: [Section], sung: [Pass]) -> Int {
@@ -194,6 +209,22 @@ fn join_up(sections: [Section], all: [Pass]) -> (List<Pass>, List<Jump>) {
 
 fn goes_back_at(sung: [Pass], step: Size) -> Bool {
   0 < step < sung.size and sung[step].section <= sung[step - 1].section
+}
+
+fn runs_left_out(all: [Pass]) -> List<List<Pass>> {
+  claim result.flat_map(each => each) == all.filter(pass => pass.is_cut)
+  claim result.size == all.filter(pass => not pass.is_cut).size + 1
+  claim put_back(result, all.filter(pass => not pass.is_cut)) == all
+
+  var runs = List<List<Pass>>(), run = List<Pass>()
+  for at, pass in all {
+    invariant runs.flat_map(each => each) + run == all[..at].filter(each => each.is_cut)
+    invariant put_back(runs + [run], all[..at].filter(each => not each.is_cut)) == all[..at]
+
+    if pass.is_cut { run.push(pass) } else { runs.push(replace(edit run, [])) }
+  }
+
+  runs + [run]
 }
 
 fn backward_turn(from: Section, to: Section) -> Count? {
