@@ -206,6 +206,26 @@ test "a cut that has no arrow still has a note" with scenarios {
   })
 }
 
+test "a large map is shrunk to fit, with a warning if that's by more than a quarter"
+    with scenarios {
+  warning = "roadmap: warning: the map was shrunk to fit one sheet, and may be hard to read\n"
+  (directions, columns, size, stderr) = each(
+    ("A; B; C; D", 4, "width='186mm' height='48mm'", ""),
+    ("A; Segno; B; Segno 2; C; D; D.C.; D.S.; D.S. 2", 4, "width='200mm' height='106mm'", ""),
+    ("A; :| 30 times", 4, "width='79mm' height='270mm'", ""),
+    ("A; :| 31 times", 4, "width='77mm' height='270mm'", warning),
+    ("A; B; C; D; E; F; G; H", 8, "width='200mm' height='26mm'", warning),
+  )
+  with_tool(() => {
+    write_file("list", shorthand.list(directions))
+    expect run_command("list --columns {columns} -o saved") == CommandResult { stderr }
+    stdout = read_file("saved") else panic("the map isn't saved")
+    expect stdout.contains(size)
+    expect run_command("list --columns {columns}") == CommandResult { stdout, stderr }
+    expect run_command("list --columns {columns} --text").stderr == ""
+  })
+}
+
 type Slip = drop(u8) | double(u8) | move(u8, u8) | mistype(u8, u8, u8)
 type Slips = List<Slip> where it.size <= 3
 
