@@ -143,6 +143,25 @@ test "following the drawn arrows gives the sung order, the total and each backwa
   expect texts(svg)[0] == song.summary()
 }
 
+test "the whole map is on one sheet, in its own shape and no smaller than it has to be" (
+  sketch: songs.Sketch,
+  columns: Count,
+) {
+  seen = see(drawn(songs.compose(sketch).list(), columns))
+  root = seen.rest.all("svg")[0]
+  page = seen.rest.frame()
+  expect root.get("viewBox") == "0 0 {page.right} {page.bottom}"
+  for part in seen.cards + seen.arrows + [seen.directions, seen.rest] {
+    expect part.texts().all(text => page.holds(text.position()))
+  }
+
+  scale = min(0.24, min(200.0 / F64(page.right), 270.0 / F64(page.bottom)))
+  for (side, units, limit) in [("width", page.right, 200), ("height", page.bottom, 270)] {
+    length = number((root.get(side) else panic("there's no {side}")).trim_suffix("mm"))
+    expect 1 <= length <= limit and (F64(length) - F64(units) * scale).abs() < 1.0
+  }
+}
+
 // What a card says for one of the list's marks. A repeat's bar lines are shapes, with no words.
 fn mark_words(mark: Str) -> Text? {
   if mark.strip_prefix("ending ") is some(numbers) { return "{numbers}." }
