@@ -1,9 +1,7 @@
 # Notes
 
 ## Open questions about the spec
-- **How small is "a small SVG"?** Four columns are about 190 mm wide, but a few arrows at one section
-  widen every card, to 230 mm or more, and the height has no limit. The secretary can use
-  `--columns`. The alternative is to drop a column, or shrink the map, until it fits a sheet.
+None.
 
 ## Rules that must always hold
 1. If I follow the numbered arrows, I sing exactly the sung order.
@@ -15,6 +13,7 @@
 6. I sing nothing that the conductor cut, and lose nothing else.
 7. I can trace every arrow: none runs through a section, along another arrow or over a number.
 8. The notes name every pass that's cut, once, and none that I sing.
+9. The whole map fits on one sheet.
 
 ## Other rules
 - A cut removes passes from the order that the printed marks give, and the marks stay in force. So
@@ -53,5 +52,7 @@
 - A line ends at any of Unicode's line breaks, such as a lone CR or a line separator.
 - Pages can't go down from one section to the next. Names are compared without regard to case.
 - Jumps that take the same way share one arrow, which has all of their numbers.
+- A shrunk map's sides are rounded to the nearest millimetre, and neither goes below 1 mm. The warning
+  that it may be hard to read goes by its scale before that rounding.
 - A refused list leaves the output file as it was.
 - The list itself is never overwritten, however it's given. Nor is an exact copy of it.

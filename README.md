@@ -12,6 +12,11 @@ jumps, a warning at each backward page turn, and the total of bars.
 With no file, it reads standard input. It exits with 1 if the list is refused, 2 if the list can't
 be read or an option is wrong, and 3 if the output can't be written.
 
+The map is at most 200 mm wide and 270 mm high, which suits A4 and Letter. A larger one is shrunk
+whole, just enough to fit, whatever `--columns` says. Below three quarters of its full size, it's
+still written and the exit code is 0, but standard error warns that it may be hard to read. Another
+number of columns may help. `--text` never warns of this.
+
 ## Cuts
 
 A cut's arrow is dashed, and the directions under the map say where it leads, as in "Cut to Bridge".
@@ -70,7 +75,7 @@ These rules limit a list too:
 
 ## What's proved, and what's only tested
 
-The proofs start from the list as it has been read, and stop at the route: the sung order, the jumps,
+The main proofs start from the list as it has been read, and stop at the route: the sung order, the jumps,
 what's left out and the total. For every list that isn't refused, it's proved that:
 - Reading on from the start and taking the route's jumps in number order gives exactly the sung order.
 - The sung order is the sections that following the marks comes to, less the passes that the cuts
@@ -89,6 +94,11 @@ what's left out and the total. For every list that isn't refused, it's proved th
 It's also proved that following the marks never goes on forever, whatever the list says, and that
 two stretches of a gap that overlap are never given the same lane. Working out which stretch each
 arrow needs, and drawing it in its lane, are only tested.
+
+For a drawing of any size, it's proved that the size chosen for it fits the sheet, keeps its shape to
+the millimetre and is shrunk no more than it has to be, and that it counts as hard to read just when
+it's below three quarters. That the SVG has that size, with the whole map inside it, and that the
+warning is printed, are only tested.
 
 Checked on every run, which refuses the list if they don't hold. It's proved that no route gets past
 these checks:

@@ -89,7 +89,7 @@ fn ink_of(arrow: Part) -> Ink {
 
 fn check_traceable(list: Str, columns: Int) {
   song = reader.read(list)
-  seen = sheet.see(picture.draw(song, route.plan(song), columns))
+  seen = sheet.see(picture.draw(song, route.plan(song), columns).svg)
   cards = seen.cards.map(card => card.frame())
   read_ons = seen.rest.of_class("read-on").map(path => {
     Point { x, y } = path.start()

@@ -3,7 +3,7 @@ import cli
 import io
 import system
 import ./listing
-import ./picture
+import ./picture { Picture }
 import ./reader
 import ./route
 import ./score { Count, Refusal }
@@ -24,11 +24,15 @@ const refused: u8 = 1
 const could_not_read: u8 = 2
 const could_not_write: u8 = 3
 
-fn make(list: [u8], options: Options) -> Text {
+data Output { text: Text, is_hard_to_read: Bool = false }
+
+fn make(list: [u8], options: Options) -> Output {
   text = list.utf8() else fail Refusal { line: none, reason: "the list isn't saved as UTF-8 text" }
   song = reader.read(text)
   way = route.plan(song)
-  if options.text { listing.write(song, way) } else { picture.draw(song, way, options.columns) }
+  if options.text { return Output { text: listing.write(song, way) } }
+  Picture { svg, is_hard_to_read } = picture.draw(song, way, options.columns)
+  Output { text: svg, is_hard_to_read }
 }
 
 // This goes by what the file holds, since a list that comes through a pipe has no name to compare.
@@ -56,8 +60,12 @@ fn main() -> u8 {
   }
 
   output = make(list, options) catch refusal { return report(refused, refusal.message()) }
-  io.save_or_print(options.out?.path(), add => add(output)) catch e {
+  io.save_or_print(options.out?.path(), add => add(output.text)) catch e {
     return report(could_not_write, "{e}")
+  }
+
+  if output.is_hard_to_read {
+    Log.line("roadmap: warning: the map was shrunk to fit one sheet, and may be hard to read")
   }
 
   0

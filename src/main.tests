@@ -250,6 +250,6 @@ test "a list with slips in it is drawn or refused, and never crashes" (slips: Sl
   }
 
   options = Options { list: none, out: none, text: false }
-  svg = make(lines.flat_map(line => line), options) catch _ { return }
-  expect svg.contains(">END</text>")
+  output = make(lines.flat_map(line => line), options) catch _ { return }
+  expect output.text.contains(">END</text>")
 }

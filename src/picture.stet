@@ -6,6 +6,7 @@ import ./directions
 import ./glyphs
 import ./layout { Grid, Layout, column_gap }
 import ./lettering { Block }
+import ./paper
 import ./route { Route }
 import ./score { Count, Score }
 
@@ -13,7 +14,9 @@ const margin = 8
 const min_width = 400        // so that the words around a narrow map have room
 const roomy_row_width = 720  // what the cards in a row may spread out to, to keep cues unbroken
 
-pub fn draw(song: Score, way: Route, max_columns: Count) -> Text {
+pub data Picture { svg: Text, is_hard_to_read: Bool }
+
+pub fn draw(song: Score, way: Route, max_columns: Count) -> Picture {
   map = draw_map(cards.deal(song, way), arrows.gather(way.jumps), max_columns)
   width = max(map.width, map.left + min_width)
 
@@ -27,21 +30,19 @@ pub fn draw(song: Score, way: Route, max_columns: Count) -> Text {
   sheet(song.title else "Road map", page.at(margin, 0), width + 2 * margin, page.height + margin)
 }
 
-fn sheet(title: Str, contents: Html, width: Int, height: Int) -> Text {
+fn sheet(title: Str, contents: Html, width: Int, height: Int) -> Picture {
+  fit = paper.fit(width, height)
   svg: Html = """
     <svg xmlns='http://www.w3.org/2000/svg' viewBox='0 0 {width} {height}'
-      width='{millimeters(width)}mm' height='{millimeters(height)}mm'
+      width='{fit.width_mm}mm' height='{fit.height_mm}mm'
       font-family='Helvetica, Arial, sans-serif'>
     <title>{title}</title>
     <rect width='{width}' height='{height}' fill='#fff'/>
     {contents}</svg>
 
     """
-  svg.xml()
+  Picture { svg: svg.xml(), is_hard_to_read: fit.is_hard_to_read }
 }
-
-// At this scale, four columns fit across A4 or Letter paper, unless their arrows widen them.
-fn millimeters(units: Int) -> Int { (units * 6).ceil_div(25) }
 
 data DrawnMap { drawing: Block, width: Int, left: Int }
 

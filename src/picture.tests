@@ -5,7 +5,7 @@ import ./songs
 
 fn drawn(list: Str, max_columns: Count = 4) -> Text {
   song = reader.read(list)
-  draw(song, route.plan(song), max_columns)
+  draw(song, route.plan(song), max_columns).svg
 }
 
 // The words of each text element in a piece of SVG.
@@ -263,7 +263,7 @@ test "in any script, each name and each pass in the directions comes to the righ
     section.name = if is_number_first { "{index} {letter}" } else { "Part {letter} {index}" }
   }
 
-  for text in see(draw(song, way, 4)).directions.texts() {
+  for text in see(draw(song, way, 4).svg).directions.texts() {
     var is_leftward = false
     for c in text.words.chars {
       if c is '›' | '(' | ',' | '.' { expect not is_leftward }

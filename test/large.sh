@@ -8,8 +8,11 @@ awk 'BEGIN { for (n = 1; n <= 2000; n++) {
   print "section: B" n ", 4 bars, page " n "\nD.S. " n " al Coda " n " with repeats\nCoda " n
   print "section: C" n ", 2 bars, page " n "\ncut: V" n ", pass 2"
 } }' > movements.txt
-timeout 60 "$PROGRAM" movements.txt -o movements.svg
+timeout 60 "$PROGRAM" movements.txt -o movements.svg 2> err
 grep -qF 'Total: 60,000 bars' movements.svg
+grep -qF "width='1mm' height='270mm'" movements.svg
+grep -qF 'may be hard to read' err
+test "$(grep -c 'Leave out: ' movements.svg)" = 2000
 
 # The longest repeat that's allowed, sung twice.
 printf 'section: Chant, 1 bar, page 1\n:| 999 times\nD.C. with repeats\n' > chant.txt
@@ -20,3 +23,9 @@ grep -qF '1,998 bars, 1,997 jumps' chant.svg
 awk 'BEGIN { for (n = 1; n <= 500; n++) print "section: V" n ", 1 bar, page " n "\nD.C." }' > wide.txt
 timeout 60 "$PROGRAM" wide.txt -o wide.svg
 grep -qF 'Total: 125,750 bars' wide.svg
+
+# Nearly all of that is cut, which makes one very long note.
+echo 'cut: V1, pass 2, through V500' >> wide.txt
+timeout 60 "$PROGRAM" wide.txt -o wide.svg
+grep -qF 'Total: 501 bars' wide.svg
+test "$(timeout 60 "$PROGRAM" wide.txt --text | grep '^Leave out: ' | tr , '\n' | wc -l)" = 125249

@@ -1,0 +1,65 @@
+// Works out how large to print a drawing, so that it fits one sheet of A4 or Letter.
+import ./score { Count }
+
+const max_width_mm = 200
+const max_height_mm = 270
+
+// So many millimeters for so many of the drawing's units.
+data Scale { mm: Count, units: Count }
+
+// At this scale, four columns fit across the sheet, unless their arrows widen them.
+const full = Scale { mm: 6, units: 25 }
+const least_readable = Scale { mm: full.mm * 3, units: full.units * 4 }
+
+fn Scale.is_below(self, other: Scale) -> Bool { @mm * other.units < other.mm * @units }
+
+pub data Fit { width_mm: Int, height_mm: Int, is_hard_to_read: Bool }
+
+pub fn fit(width: Count, height: Count) -> Fit {
+  claim 1 <= result.width_mm <= 200 and 1 <= result.height_mm <= 270
+
+  // A drawing that fits has 0.24 mm to the unit. Any other just fills the sheet one way.
+  claim if width * 24 <= 200_00 and height * 24 <= 270_00 {
+    is_near(result.width_mm, width * 24, 100) and is_near(result.height_mm, height * 24, 100)
+  } else {
+    (result.width_mm == 200 and is_near(result.height_mm, height * 200, width))
+      or (result.height_mm == 270 and is_near(result.width_mm, width * 270, height))
+  }
+
+  // It's hard to read if it wouldn't fit at 0.18 mm to the unit.
+  claim result.is_hard_to_read == (width * 18 > 200_00 or height * 18 > 270_00)
+
+  across = Scale { mm: max_width_mm, units: width }
+  down = Scale { mm: max_height_mm, units: height }
+  largest = if across.is_below(down) { across } else { down }
+  (scale, rounding) = if largest.is_below(full) {
+    (largest, Round.half_up)
+  } else {
+    (full, Round.up)
+  }
+
+  Fit {
+    width_mm: scale.measure(width, rounding),
+    height_mm: scale.measure(height, rounding),
+    is_hard_to_read: scale.is_below(least_readable),
+  }
+}
+
+// Whether `mm` is less than a millimeter from the fraction.
+spec fn is_near(mm: Int, numerator: Int, denominator: Int) -> Bool {
+  (mm - 1) * denominator < numerator < (mm + 1) * denominator
+}
+
+fn Scale.measure(self, length: Count, rounding: Round) -> Int {
+  max(1, length.mul_div(@mm, @units, rounding) else panic("a side fits the sheet"))
+}
+
+test "the edges of the sheet, and of what's easy to read" {
+  expect fit(833, 1125) == Fit { width_mm: 200, height_mm: 270, is_hard_to_read: false }
+  expect fit(1111, 500) == Fit { width_mm: 200, height_mm: 90, is_hard_to_read: false }
+  expect fit(1112, 500) == Fit { width_mm: 200, height_mm: 90, is_hard_to_read: true }
+  expect fit(1000, 1500) == Fit { width_mm: 180, height_mm: 270, is_hard_to_read: false }
+  expect fit(1000, 1501) == Fit { width_mm: 180, height_mm: 270, is_hard_to_read: true }
+  expect fit(400, 1_000_000) == Fit { width_mm: 1, height_mm: 270, is_hard_to_read: true }
+  expect fit(1_000_000, 200) == Fit { width_mm: 200, height_mm: 1, is_hard_to_read: true }
+}
