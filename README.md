@@ -115,6 +115,8 @@ never overwritten, and all that's drawn or printed.
 - Runs of four marks, and 60,000 lists of tangled repeats and returns, are compared with a slow
   model (src/model.tests). Each has to be sung in the model's order, or refused by a mark that the
   model finds at fault. The model follows NOTES.md, so it would share a mistake in those rules.
+- Tangled lists are also cut at random, and four lists with a coda are cut in every way, to check the
+  jumps' names and the notes in `--text`.
 - In the finished SVG, no arrow runs through a card, along another arrow, or over a number or a
   warning. Arrows may cross.
 
