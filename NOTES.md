@@ -10,10 +10,13 @@ None.
    after I've gone back for that return, with cuts too.
 4. Directions that never reach an ending are refused, and I'm told which mark is at fault.
 5. I'm warned of every backward page turn, and of no other.
-6. I sing nothing that the conductor cut, and lose nothing else.
+6. I sing no bar that the conductor cut, and lose no other.
 7. I can trace every arrow: none runs through a section, along another arrow or over a number.
 8. The notes name every pass that's cut, once, and none that I sing.
 9. The whole map fits on one sheet.
+10. In a numbered list, every jump gives the bar I leave, the bar I sing next and the page it's on.
+    No page is guessed.
+11. A list without bar numbers shows none, and none of its sections is split.
 
 ## Other rules
 - A cut removes passes from the order that the printed marks give, and the marks stay in force. So
@@ -30,9 +33,23 @@ None.
   directions, it's under the leg that holds the next pass sung, or else the last leg, and after that
   leg's page warning.
 - Passes are numbered before cuts: verse 3 is still the 3rd when verse 2 is cut.
-- A cut's stretch has to name its first pass if that section has several. Its end, with no pass, is
-  the next time that section comes, counting the first pass itself. Cuts may overlap, but can't
-  leave nothing to sing.
+- A cut's stretch has to name its first pass if that section has several. A section's name means its
+  first bar at the start, and its last bar at the end. The end, with no pass, is the next time that
+  its bar comes, counting the stretch's first bar itself. A range of bars can't be either end.
+- A bar's pass is its section's. A cut is refused if any bar or pass that it names doesn't exist.
+- Cuts may overlap, but can't leave nothing to sing.
+- A section is split wherever, in any one of its passes, a sung bar is next to a cut bar, and nowhere
+  else. So two cuts that touch in a pass make no split between them. The split holds for every pass.
+- Each part counts as a section in the rules for jumps, notes and warnings. Marks before the section
+  go with its first part, and marks after it with its last. A pass's cue goes with the first part
+  that's sung in that pass.
+- A section that has to be split needs all of its page starts, even those far from the split, and is
+  refused by its own line without them. Any other section may give some, all or none, in any order.
+- A page start is refused unless its page and its bar are both the section's, and neither is its
+  first. So is a page that's given twice, or a later page that doesn't start at a later bar.
+- In a numbered list, every name in a note has its bars. In the directions' legs, only a part's has.
+- In the directions, a jump's bars have a line under its leg, as in "After bar 32 go to bar 41, page
+  8". For a backward turn, the page is left to the warning on the next line.
 - Each return is taken once, unless it closes an ending, when it's taken as often as that ending.
 - A return, a To Coda or a Fine inside a repeat waits for the last time round. If that time round
   doesn't come past it, the list is refused, perhaps as never reaching an ending.
