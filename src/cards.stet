@@ -24,6 +24,7 @@ fn Visit.label(self) -> Text {
 
 pub data Card {
   section: Section,
+  is_numbered: Bool,
   opening: List<Symbol> = [],
   closing: List<Symbol> = [],
   visits: List<Visit> = [],
@@ -31,7 +32,8 @@ pub data Card {
 }
 
 pub fn deal(song: Score, way: Route) -> List<Card> {
-  var cards = song.sections.map(section => Card { section }), next = 0
+  var cards = song.sections.map(section => Card { section, is_numbered: song.is_numbered })
+  var next = 0
   for item in song.items {
     match item.symbol {
       :section(index) => next = index + 1
@@ -154,7 +156,9 @@ pub fn Card.roomy_width(self) -> Int {
 fn Card.body(self, right: Int) -> Block {
   var block = Block {}
   block.write(@section.name, :section, padding, right)
-  block.write("{@section.bars.with_noun("bar")} · {@section.pages()}", :note, padding, right)
+  if @is_numbered { block.write(@section.bars.label(), :body, padding, right) }
+  size = @section.bars.count().with_noun("bar")
+  block.write("{size} · {@section.pages()}", :note, padding, right)
   block.height += 3
   indent = @cue_indent()
   for visit in @visits {

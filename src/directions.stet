@@ -18,7 +18,7 @@ pub fn write(song: Score, way: Route, left: Int, right: Int) -> Block {
   for number in 0..=way.jumps.size {
     leg = way.leg(number)
     labels = leg.map(pass => pass.label(names)).join(" › ")
-    bars = leg.sum(pass => song.sections[pass.section].bars)
+    bars = leg.sum(pass => song.sections[pass.section].bars.count())
 
     rule(edit page, left, right)
     y = page.next_line(:body)

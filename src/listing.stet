@@ -11,17 +11,17 @@ pub fn write(song: Score, way: Route) -> Text {
   for pass in way.sung {
     section = song.sections[pass.section]
     cue = safe(section.cue(pass.number) else "")
-    rows.push([
+    var row: List<Text> = [
       names[pass.section],
       pass.ordinal(),
-      section.bars.with_noun("bar"),
-      section.pages(),
-      cue,
-    ])
+      section.bars.count().with_noun("bar"),
+    ]
+    if song.is_numbered { row.push(section.bars.label()) }
+    rows.push(row + [section.pages(), cue])
   }
 
   // The rows are lined up as one table, and then the jumps go between them.
-  table_text = unicode.format_table(rows, [:left, :right, :right, :left, :left])
+  table_text = unicode.format_table(rows, [:left, :right, :right])
   var text = if song.title is some(title) { "{safe(title)}\n" } else { "" }, jumps_made = 0
   for step, row in table_text.lines() {
     if way.jumps.get(jumps_made) is some(jump) and jump.step == step {

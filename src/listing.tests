@@ -50,7 +50,7 @@ fn uncut_song(list: Str) -> songs.Song {
 
   sections = listed.sections.map(section => songs.Printed {
     name: section.name,
-    bars: section.bars,
+    bars: section.bars.count(),
     first_page: section.first_page,
     last_page: section.last_page,
   })

@@ -206,6 +206,17 @@ test "a cut that has no arrow still has a note" with scenarios {
   })
 }
 
+test "a numbered list has a column for its bars" with scenarios {
+  with_tool(() => {
+    expect listed("section: A, bars 1-1000, pages 1-2; section: B, 1 bar, page 2; cue: Amen") == """
+          A  1st  1,000 bars  b. 1–1000  pp. 1–2
+          B  1st       1 bar  b. 1001    p. 2     Amen
+      1,001 bars, 0 jumps, 0 backward page turns
+
+      """
+  })
+}
+
 test "a large map is shrunk to fit, with a warning if that's by more than a quarter"
     with scenarios {
   warning = "roadmap: warning: the map was shrunk to fit one sheet, and may be hard to read\n"

@@ -31,6 +31,11 @@ test "a card has its marks, its name, and each pass with its cue and the jump th
   ]
 }
 
+test "in a numbered list, a card gives its bars" {
+  expect card_texts("section: A, bars 1-1000, page 1; section: B, 1 bar, page 2")
+    == ["START|A|b. 1–1000|1,000 bars · p. 1|once", "B|b. 1001|1 bar · p. 2|once|END"]
+}
+
 test "cards spread out for their cues, but only as far as the paper allows" {
   list = shorthand.list("A; cue: Now the darkness gathers, stars begin to peep; B; C; D")
   expect see(drawn(list, 1)).cards[0].words().has("Now the darkness gathers, stars begin to peep")

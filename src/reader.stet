@@ -1,13 +1,14 @@
 // Reads the secretary's list, which has one section, mark or setting on each line.
 import unicode
 import ./score {
-  Count, Cue, Cut, Goal, Item, Line, Place, Refusal, Return, Score, Section, StatedTotal, Symbol,
-  Times, max_times,
+  Bars, Count, Cue, Cut, Goal, Item, Line, Place, Refusal, Return, Score, Section, StatedTotal,
+  Symbol, Times, max_times,
 }
 
 pub fn read(list: Str) -> Score {
   claim if succeeds { score.are_names_distinct(result.sections) }
   claim if succeeds { score.are_pages_in_order(result.sections) }
+  claim if succeeds and result.is_numbered { score.are_bars_in_order(result.sections) }
 
   var reader = Reader {}
   for index, typed in with_plain_breaks(list).lines() {
@@ -34,6 +35,7 @@ fn with_plain_breaks(list: Str) -> Text {
 
 type Reader { score: Score = Score {}, name_keys: Set<Text> = Set() }
   claim score.are_names_distinct(@score.sections) and score.are_pages_in_order(@score.sections)
+  claim if @score.is_numbered { score.are_bars_in_order(@score.sections) }
   claim every section in @score.sections { @name_keys.has(unicode.name_key(section.name)) }
 
 fn Reader.add_line(edit self, line: Line) {
@@ -68,10 +70,12 @@ fn Reader.set_total(edit self, line: Line, value: Str) {
 }
 
 fn Reader.add_section(edit self, line: Line, value: Str) {
-  section = parse_section(value)
+  (name, length, (first_page, last_page)) = parse_section(value)
     else fail line.refusal("write a section like \"section: Verse, 8 bars, page 2\"")
-  if section.last_page < section.first_page { fail line.refusal("its pages run backward") }
-  if @score.sections.last() is some(before) and section.first_page < before.last_page {
+  if @score.sections.is_empty() { @score.is_numbered = length is :numbers(_, _) }
+  section = Section { name, bars: next_bars(@score, line, length), first_page, last_page }
+  if last_page < first_page { fail line.refusal("its pages run backward") }
+  if @score.sections.last() is some(before) and first_page < before.last_page {
     fail line.refusal("it can't start before page {before.last_page}, where {before.name} ends")
   }
 
@@ -81,6 +85,39 @@ fn Reader.add_section(edit self, line: Line, value: Str) {
 
   @score.items.push(Item { symbol: :section(@score.sections.size), line })
   @score.sections.push(section)
+}
+
+// How a section's line gives its bars.
+type Length = count(Count) | numbers(first: Count, last: Count)
+
+// The bars of the section that comes after those in `song`.
+fn next_bars(song: Score, line: Line, length: Length) -> Bars {
+  match length {
+    :count(count) => {
+      before = if song.is_numbered { song.sections.last()?.bars.last else 0 } else { 0 }
+      last = before.checked_add(count) else fail line.refusal("its bar numbers are too large")
+      Bars { first: before + 1, last }
+    }
+    :numbers(first, last) => {
+      bars = checked_bars(song, line, first, last)
+      if song.sections.last() is some(before) and first - 1 != before.bars.last {
+        fail line.refusal(
+          "it has to start just after bar {before.bars.last}, where {before.name} ends"
+        )
+      }
+
+      bars
+    }
+  }
+}
+
+fn checked_bars(song: Score, line: Line, first: Count, last: Count) -> Bars {
+  if not song.is_numbered {
+    fail line.refusal("to use bar numbers, give the first section's, like \"bars 1-8\"")
+  }
+
+  if last < first { fail line.refusal("its bars run backward") }
+  Bars { first, last }
 }
 
 fn Reader.add_cue(edit self, line: Line, pass: Int?, words: Str) {
@@ -203,12 +240,16 @@ fn parse_times(line: Line, text: Str) -> Times {
   fail line.refusal("\"{text}\" isn't a number from 1 to {max_times}")
 }
 
-// Reads "Verse, 8 bars, page 2" or "Verse, 8 bars, pages 2-3".
-fn parse_section(text: Str) -> Section? {
+// Reads "Verse, 8 bars, page 2" or "Verse, bars 5-12, pages 2-3".
+fn parse_section(text: Str) -> (Str, Length, (Count, Count))? {
   [name, bars, pages] = fields(text) else return none
   if name.is_empty() { return none }
-  (first_page, last_page) = try parse_pages(pages)
-  Section { name, bars: try parse_bars(bars), first_page, last_page }
+  (name, try parse_length(bars), try parse_range(pages, "page"))
+}
+
+fn parse_length(text: Str) -> Length? {
+  (first, last) = parse_range(text, "bar") else return :count(try parse_bars(text))
+  :numbers(first, last)
 }
 
 fn parse_bars(text: Str) -> Count? {
@@ -218,10 +259,14 @@ fn parse_bars(text: Str) -> Count? {
   }
 }
 
-fn parse_pages(text: Str) -> (Count, Count)? {
-  match text.lower_ascii().replace("–", "-").replace("-", " - ").words().list() {
-    ["page" | "pages", only] => (try parse_count(only), try parse_count(only))
-    ["page" | "pages", first, "-", last] => (try parse_count(first), try parse_count(last))
+// Reads "page 2" or "pages 2-3", if the noun is "page".
+fn parse_range(text: Str, noun: Str) -> (Count, Count)? {
+  spaced = text.lower_ascii().replace("–", "-").replace("-", " - ")
+  words = spaced.words().list()
+  if (try words.first()).trim_suffix("s") != noun { return none }
+  match words {
+    [_, only] => (try parse_count(only), try parse_count(only))
+    [_, first, "-", last] => (try parse_count(first), try parse_count(last))
     else => none
   }
 }

@@ -22,8 +22,8 @@ test "reads a title and sections, however they're spaced and capitalized" {
   )
   expect song.title == "Ave: Maria"
   expect song.sections == [
-    Section { name: "Intro", bars: 1, first_page: 1, last_page: 1 },
-    Section { name: "Verse 1", bars: 8, first_page: 1, last_page: 2 },
+    Section { name: "Intro", bars: Bars { first: 1, last: 1 }, first_page: 1, last_page: 1 },
+    Section { name: "Verse 1", bars: Bars { first: 1, last: 8 }, first_page: 1, last_page: 2 },
   ]
 }
 
@@ -77,6 +77,32 @@ test "pages go forward, and names and titles aren't given twice" {
   expect reason(first + "section: ÉTÉ, 8 bars, page 3") == "another section has this name"
   expect reason(first + "title: Other") == "the song already has a title"
   expect reason("title:") == "the title is missing"
+}
+
+fn bar_labels(list: Str) -> List<Text> { read(list).sections.map(section => section.bars.label()) }
+
+test "if the first section gives its bar numbers, the rest give theirs or run on" {
+  list = "section: A, Bars 997 – 1004, page 1\nsection: B, 4 bars, page 1\n"
+    + "section: C, bar 1009, page 1\nsection: D, 1 bar, page 1"
+  expect read(list).is_numbered and not read("section: A, 4 bars, page 1").is_numbered
+  expect bar_labels(list) == ["b. 997–1004", "b. 1005–1008", "b. 1009", "b. 1010"]
+}
+
+test "bar numbers start above 0, and go forward with no gap" {
+  first = "section: A, bars 1-4, page 1\n"
+  expect reason("section: A, {each("bars 0-4", "bar 0", "bars 1-", "bars", "bars 1-2-3")}, page 1")
+    == `write a section like "section: Verse, 8 bars, page 2"`
+  expect reason(each("", first) + "section: B, bars 5-4, page 1") == "its bars run backward"
+  expect reason(first + "section: B, bars {each(1, 4, 6)}-20, page 1")
+    == "it has to start just after bar 4, where A ends"
+  expect reason("section: A, 4 bars, page 1\nsection: B, bars 5-8, page 1")
+    == `to use bar numbers, give the first section's, like "bars 1-8"`
+}
+
+test "bar numbers can run up to the largest number, and no further" {
+  first = "section: A, bars 1-{Int.max_value() - 1}, page 1\n"
+  expect bar_labels(first + "section: B, 1 bar, page 1")[1] == "b. {Int.max_value()}"
+  expect reason(first + "section: B, 2 bars, page 1") == "its bar numbers are too large"
 }
 
 fn mark(text: Str) -> Symbol { read("{text}\nsection: A, 1 bar, page 1").items[0].symbol }
@@ -153,7 +179,7 @@ fn numbers_in(song: Score) -> List<Int> {
   }
 
   for section in song.sections[1..] {
-    numbers += [section.bars, section.first_page, section.last_page]
+    numbers += [section.bars.count(), section.first_page, section.last_page]
   }
 
   // In "cue 1:2: Sing", the 2 is rightly one of the cue's words.

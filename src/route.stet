@@ -136,7 +136,11 @@ spec fn put_back(runs: [List<Pass>], sung: [Pass]) -> List<Pass> {
 }
 
 spec fn bars_in(sections: [Section], sung: [Pass]) -> Int {
-  sung.sum(pass => if pass.section < sections.size { sections[pass.section].bars } else { 0 })
+  sung.sum(pass => if pass.section < sections.size {
+    sections[pass.section].bars.count()
+  } else {
+    0
+  })
 }
 
 spec fn is_warning_right(sections: [Section], jump: Jump) -> Bool {
@@ -236,7 +240,7 @@ fn total_bars(sections: [Section], sung: [Pass]) -> Int {
 
   var total = 0
   for pass in sung {
-    total = total.checked_add(sections[pass.section].bars)
+    total = total.checked_add(sections[pass.section].bars.count())
       else fail Refusal { line: none, reason: "the song has too many bars to count" }
   }
 

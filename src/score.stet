@@ -22,9 +22,18 @@ pub fn Refusal.message(self) -> Text {
 
 pub data Cue { words: Text, line: Line }
 
+// A run of bars, with both of its ends.
+pub data Bars { first: Count, last: Count } where first <= last
+
+pub fn Bars.count(self) -> Count { @last - @first + 1 }
+
+pub fn Bars.label(self) -> Text {
+  if @first == @last { "b. {@first}" } else { "b. {@first}–{@last}" }
+}
+
 pub data Section {
   name: Text,
-  bars: Count,
+  bars: Bars,  // In a list that isn't numbered, each section counts its own from 1.
   first_page: Count,
   last_page: Count,
   cues: Map<Int?, Cue> = Map(),  // by pass, and under none for every other pass
@@ -54,6 +63,11 @@ pub spec fn are_pages_in_order(sections: [Section]) -> Bool {
     section.first_page <= section.last_page
       and (at == 0 or sections[at - 1].last_page <= section.first_page)
   }
+}
+
+// So each number means one bar, and reading on never skips one.
+pub spec fn are_bars_in_order(sections: [Section]) -> Bool {
+  every at in 1..sections.size { sections[at].bars.first == sections[at - 1].bars.last + 1 }
 }
 
 // Where a return is heading. Signs and codas are numbered, for the scores that have two of them.
@@ -115,6 +129,7 @@ pub data StatedTotal { bars: Count, line: Line }
 
 pub data Score {
   title: Text? = none,
+  is_numbered: Bool = false,  // whether its first section gives its bar numbers
   sections: List<Section> = [],
   items: List<Item> = [],  // the sections and the marks between them
   cuts: List<Cut> = [],
