@@ -9,6 +9,9 @@ pub fn read(list: Str) -> Score {
   claim if succeeds { score.are_names_distinct(result.sections) }
   claim if succeeds { score.are_pages_in_order(result.sections) }
   claim if succeeds and result.is_numbered { score.are_bars_in_order(result.sections) }
+  claim if succeeds {
+    every section in result.sections { score.are_page_starts_sound(section) }
+  }
 
   var reader = Reader {}
   for index, typed in with_plain_breaks(list).lines() {
@@ -36,6 +39,7 @@ fn with_plain_breaks(list: Str) -> Text {
 type Reader { score: Score = Score {}, name_keys: Set<Text> = Set() }
   claim score.are_names_distinct(@score.sections) and score.are_pages_in_order(@score.sections)
   claim if @score.is_numbered { score.are_bars_in_order(@score.sections) }
+  claim every section in @score.sections { score.are_page_starts_sound(section) }
   claim every section in @score.sections { @name_keys.has(unicode.name_key(section.name)) }
 
 fn Reader.add_line(edit self, line: Line) {
@@ -53,6 +57,7 @@ fn Reader.add_line(edit self, line: Line) {
     ["cue"] => @add_cue(line, none, value)
     ["cue", number] if parse_count(number) is some(pass) => @add_cue(line, pass, value)
     ["cut"] => @score.cuts.push(read_cut(line, value))
+    ["page", _, "starts", ..] => @add_page_start(line)
     else => fail line.refusal("this isn't a section, a mark or a setting that I know")
   }
 }
@@ -112,12 +117,41 @@ fn next_bars(song: Score, line: Line, length: Length) -> Bars {
 }
 
 fn checked_bars(song: Score, line: Line, first: Count, last: Count) -> Bars {
+  check_numbered(song, line)
+  if last < first { fail line.refusal("its bars run backward") }
+  Bars { first, last }
+}
+
+fn check_numbered(song: Score, line: Line) {
   if not song.is_numbered {
     fail line.refusal("to use bar numbers, give the first section's, like \"bars 1-8\"")
   }
+}
 
-  if last < first { fail line.refusal("its bars run backward") }
-  Bars { first, last }
+fn Reader.add_page_start(edit self, line: Line) {
+  (page, bar) = parse_page_start(line.text)
+    else fail line.refusal("write a page start like \"page 3 starts at bar 13\"")
+  if @score.sections.is_empty() { fail line.refusal("a page start goes under its section") }
+  check_numbered(@score, line)
+  edit section = @score.sections[@score.sections.size - 1]
+  if not (section.first_page < page <= section.last_page) {
+    fail line.refusal("the page has to be one of {section.name}'s, and not its first")
+  }
+
+  if not (section.bars.first < bar <= section.bars.last) {
+    fail line.refusal("the bar has to be one of {section.name}'s, and not its first")
+  }
+
+  for other_page, other_bar in section.page_starts {
+    if other_page == page { fail line.refusal("page {page} already has its start") }
+    if other_bar == bar or (other_page < page) != (other_bar < bar) {
+      fail line.refusal(
+        "page {other_page} starts at bar {other_bar}, and a later page needs a later bar"
+      )
+    }
+  }
+
+  section.page_starts[page] = bar
 }
 
 fn Reader.add_cue(edit self, line: Line, pass: Int?, words: Str) {
@@ -267,6 +301,13 @@ fn parse_range(text: Str, noun: Str) -> (Count, Count)? {
   match words {
     [_, only] => (try parse_count(only), try parse_count(only))
     [_, first, "-", last] => (try parse_count(first), try parse_count(last))
+    else => none
+  }
+}
+
+fn parse_page_start(text: Str) -> (Count, Count)? {
+  match text.lower_ascii().words().list() {
+    ["page", page, "starts", "at", "bar", bar] => (try parse_count(page), try parse_count(bar))
     else => none
   }
 }

@@ -105,6 +105,33 @@ test "bar numbers can run up to the largest number, and no further" {
   expect reason(first + "section: B, 2 bars, page 1") == "its bar numbers are too large"
 }
 
+const long_verse = "section: Intro, bars 1-4, page 1\nsection: Verse, 16 bars, pages 2-5\n"
+
+test "a section may give some of its page starts, in any order" {
+  song = read(long_verse + "Page 5 starts at Bar 20\ncue: Sing\n:|\npage 3 starts at bar 6")
+  expect song.sections[1].page_starts == Map.of_pairs([(3, 6), (5, 20)])
+}
+
+test "a page start has to be inside its section, in a numbered list" {
+  expect reason(long_verse + "page {each(1, 2, 6)} starts at bar 9")
+    == "the page has to be one of Verse's, and not its first"
+  expect reason(long_verse + "page 3 starts at bar {each(4, 5, 21)}")
+    == "the bar has to be one of Verse's, and not its first"
+  expect reason(long_verse + "page 3 starts at {each("9", "bar 0", "bar 9-10", "bar 9: Sing")}")
+    == `write a page start like "page 3 starts at bar 13"`
+  expect reason("page 2 starts at bar 3") == "a page start goes under its section"
+  expect reason("section: A, 4 bars, pages 1-2\npage 2 starts at bar 3")
+    == `to use bar numbers, give the first section's, like "bars 1-8"`
+}
+
+test "a page starts once, and after the pages before it" {
+  first = long_verse + "page 4 starts at bar 12\n"
+  expect reason(first + "page 4 starts at bar {each(12, 13)}") == "page 4 already has its start"
+  (page, bar) = each((3, 12), (3, 13), (5, 12), (5, 11))
+  expect reason(first + "page {page} starts at bar {bar}")
+    == "page 4 starts at bar 12, and a later page needs a later bar"
+}
+
 fn mark(text: Str) -> Symbol { read("{text}\nsection: A, 1 bar, page 1").items[0].symbol }
 
 test "reads repeat marks and endings" {

@@ -36,7 +36,8 @@ pub data Section {
   bars: Bars,  // In a list that isn't numbered, each section counts its own from 1.
   first_page: Count,
   last_page: Count,
-  cues: Map<Int?, Cue> = Map(),  // by pass, and under none for every other pass
+  page_starts: Map<Count, Count> = Map(),  // each page's first bar, where the list gives it
+  cues: Map<Int?, Cue> = Map(),            // by pass, and under none for every other pass
 }
 
 pub fn Section.cue(self, pass: Int) -> Text? {
@@ -62,6 +63,17 @@ pub spec fn are_pages_in_order(sections: [Section]) -> Bool {
   every at, section in sections {
     section.first_page <= section.last_page
       and (at == 0 or sections[at - 1].last_page <= section.first_page)
+  }
+}
+
+// Each start is inside the section, after its first page and bar, and a later page has a later bar.
+pub spec fn are_page_starts_sound(section: Section) -> Bool {
+  every page, bar in section.page_starts {
+    section.first_page < page <= section.last_page
+      and section.bars.first < bar <= section.bars.last
+      and every other_page, other_bar in section.page_starts {
+        (other_page < page) == (other_bar < bar)
+      }
   }
 }
 
