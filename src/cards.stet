@@ -1,10 +1,10 @@
-// Draws the box for each section: its opening marks, its name, a line for each pass, and its
-// closing marks.
+// Draws the box for each part: its opening marks, its name, a line for each pass, and its closing
+// marks.
 import markup
 import ./glyphs
 import ./layout { Rect }
 import ./lettering { Block, Style, gray, ink }
-import ./passes { Pass }
+import ./parts { Part, Pass }
 import ./route { Route }
 import ./score { Score, Section, Symbol }
 
@@ -23,7 +23,8 @@ fn Visit.label(self) -> Text {
 }
 
 pub data Card {
-  section: Section,
+  section: read Section,
+  part: Part,
   is_numbered: Bool,
   opening: List<Symbol> = [],
   closing: List<Symbol> = [],
@@ -32,11 +33,16 @@ pub data Card {
 }
 
 pub fn deal(song: Score, way: Route) -> List<Card> {
-  var cards = song.sections.map(section => Card { section, is_numbered: song.is_numbered })
+  var cards = way.parts.map(part => Card {
+    section: song.sections[part.section],
+    part,
+    is_numbered: song.is_numbered,
+  })
+
   var next = 0
   for item in song.items {
     match item.symbol {
-      :section(index) => next = index + 1
+      :section(index) => next = way.parts.partition_point(part => part.section <= index)
       :repeat_start | :ending(_) | :segno(_) | :coda(_) => cards[next].opening.push(item.symbol)
       :repeat_end(_) | :go_back(_) | :to_coda(_) | :fine =>
         cards[next - 1].closing.push(item.symbol)
@@ -55,10 +61,10 @@ pub fn deal(song: Score, way: Route) -> List<Card> {
       }
     }
 
-    cards[pass.section].visits.push(Visit { pass, exit })
+    cards[pass.part].visits.push(Visit { pass, exit })
   }
 
-  cards[way.sung[0].section].is_start = true
+  cards[way.sung[0].part].is_start = true
   cards
 }
 
@@ -156,9 +162,9 @@ pub fn Card.roomy_width(self) -> Int {
 fn Card.body(self, right: Int) -> Block {
   var block = Block {}
   block.write(@section.name, :section, padding, right)
-  if @is_numbered { block.write(@section.bars.label(), :body, padding, right) }
-  size = @section.bars.count().with_noun("bar")
-  block.write("{size} · {@section.pages()}", :note, padding, right)
+  if @is_numbered { block.write(@part.bars.label(), :body, padding, right) }
+  size = @part.bars.count().with_noun("bar")
+  block.write("{size} · {@part.pages()}", :note, padding, right)
   block.height += 3
   indent = @cue_indent()
   for visit in @visits {

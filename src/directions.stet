@@ -13,12 +13,12 @@ pub fn write(song: Score, way: Route, left: Int, right: Int) -> Block {
   badge_width = glyphs.badge_width("START")
   indent = left + badge_width + gap
   words_right = right - Style.strong.width(way.bars.with_noun("bar")) - gap
-  names = song.sections.map(section => lettering.contain_direction(section.name))
+  names = way.parts.map(part => lettering.contain_direction(song.sections[part.section].name))
   var step = 0
   for number in 0..=way.jumps.size {
     leg = way.leg(number)
     labels = leg.map(pass => pass.label(names)).join(" › ")
-    bars = leg.sum(pass => song.sections[pass.section].bars.count())
+    bars = leg.sum(pass => way.parts[pass.part].bars.count())
 
     rule(edit page, left, right)
     y = page.next_line(:body)

@@ -6,18 +6,14 @@ import ./route { Route }
 import ./score { Score }
 
 pub fn write(song: Score, way: Route) -> Text {
-  names = song.sections.map(section => safe(section.name))
+  names = way.parts.map(part => safe(song.sections[part.section].name))
   var rows = List<List<Text>>()
   for pass in way.sung {
-    section = song.sections[pass.section]
-    cue = safe(section.cue(pass.number) else "")
-    var row: List<Text> = [
-      names[pass.section],
-      pass.ordinal(),
-      section.bars.count().with_noun("bar"),
-    ]
-    if song.is_numbered { row.push(section.bars.label()) }
-    rows.push(row + [section.pages(), cue])
+    part = way.parts[pass.part]
+    cue = safe(song.sections[pass.section].cue(pass.number) else "")
+    var row: List<Text> = [names[pass.part], pass.ordinal(), part.bars.count().with_noun("bar")]
+    if song.is_numbered { row.push(part.bars.label()) }
+    rows.push(row + [part.pages(), cue])
   }
 
   // The rows are lined up as one table, and then the jumps go between them.

@@ -2,7 +2,7 @@
 import ./route { Route }
 
 // The note for the run of cut passes that falls before this step of the sung order, if there is
-// one. The step after the last stands for the end of the song. `names` has each section's name.
+// one. The step after the last stands for the end of the song. `names` has each part's name.
 pub fn before(step: Size, way: Route, names: [Text]) -> Text? {
   run = way.left_out[step]
   first = try run.first()
@@ -11,8 +11,8 @@ pub fn before(step: Size, way: Route, names: [Text]) -> Text? {
   next = way.sung.get(step) else return "Stop after {last.label(names)}. {note}"
 
   // A mark that only leads to the next section wouldn't have sent the choir elsewhere.
-  straight_on = last.section + 1
-  if next.section != straight_on or first.section == straight_on { return note }
+  straight_on = last.part + 1
+  if next.part != straight_on or first.part == straight_on { return note }
   mark = last.next_mark else panic("before the cuts, only a mark makes a jump")
   "Ignore {route.jump_name(mark)} after {last.label(names)}. {note}"
 }

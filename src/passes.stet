@@ -3,7 +3,7 @@ import unicode
 import ./score { Cut, Item, Line, Place, Score }
 import ./walk
 
-pub data Pass {
+pub data SectionPass {
   section: Size,
   number: Int,  // counted before any cut, so that verse 3 is still verse 3 when verse 2 is cut
   next_mark: Item? = none,  // the first mark that's obeyed on leaving it
@@ -12,7 +12,7 @@ pub data Pass {
 }
 
 // Returns every pass that the printed directions call for, in order. At least one isn't cut.
-pub fn list(song: Score) -> List<Pass> {
+pub fn list(song: Score) -> List<SectionPass> {
   proved require score.are_names_distinct(song.sections)
   claim if succeeds { are_numbered(result) and are_cuts_right(song, result) }
   claim if succeeds {
@@ -46,26 +46,26 @@ spec fn sections_in(trail: [Item]) -> List<Int> {
   if last.symbol is :section(section) { before + [section] } else { before }
 }
 
-pub spec fn are_passes_of(trail: [Item], all: [Pass]) -> Bool {
+pub spec fn are_passes_of(trail: [Item], all: [SectionPass]) -> Bool {
   all.size == sections_in(trail).size
     and every at, pass in all { pass.section == sections_in(trail)[at] }
 }
 
 // Each pass has the number of times that its section has come so far, cut or not.
-pub spec fn are_numbered(all: [Pass]) -> Bool {
+pub spec fn are_numbered(all: [SectionPass]) -> Bool {
   every at, pass in all {
     pass.number == 1 + all[..at].count(each => each.section == pass.section)
   }
 }
 
-spec fn is_named(song: Score, place: Place, pass: Pass) -> Bool {
+spec fn is_named(song: Score, place: Place, pass: SectionPass) -> Bool {
   pass.section < song.sections.size
     and unicode.name_key(song.sections[pass.section].name) == unicode.name_key(place.name)
     and (place.pass is none or place.pass == pass.number)
 }
 
 // A pass is in a stretch if that has started, and didn't end at an earlier pass.
-spec fn covers(song: Score, cut: Cut, all: [Pass], at: Int) -> Bool {
+spec fn covers(song: Score, cut: Cut, all: [SectionPass], at: Int) -> Bool {
   if not (0 <= at < all.size) { return false }
   through = cut.through else return is_named(song, cut.from, all[at])
   any first in 0..=at {
@@ -75,17 +75,17 @@ spec fn covers(song: Score, cut: Cut, all: [Pass], at: Int) -> Bool {
 }
 
 // Nothing that the conductor cut is sung, and nothing else is lost.
-pub spec fn are_cuts_right(song: Score, all: [Pass]) -> Bool {
+pub spec fn are_cuts_right(song: Score, all: [SectionPass]) -> Bool {
   every at, pass in all {
     pass.is_cut == any cut in song.cuts { covers(song, cut, all, at) }
   }
 }
 
-fn number(trail: [Item]) -> List<Pass> {
+fn number(trail: [Item]) -> List<SectionPass> {
   claim are_passes_of(trail, result) and are_numbered(result)
   claim every pass in result { not pass.is_cut }
 
-  var all = List<Pass>(), counts = Map<Size, Int>()
+  var all = List<SectionPass>(), counts = Map<Size, Int>()
   for item in trail {
     invariant are_numbered(all)
     invariant every section: Size {
@@ -94,17 +94,17 @@ fn number(trail: [Item]) -> List<Pass> {
 
     if item.symbol is :section(section) {
       counts.increment(section)
-      all.push(Pass { section, number: counts[section] })
+      all.push(SectionPass { section, number: counts[section] })
     } else if all.last() is some(last) and last.next_mark is none {
       all[all.size - 1].next_mark = item
     }
   }
 
-  all.map(pass => Pass { ..pass, is_only: counts[pass.section] == 1 })
+  all.map(pass => SectionPass { ..pass, is_only: counts[pass.section] == 1 })
 }
 
 // A cue for a verse that's never reached means that a repeat has been listed too few times.
-fn check_cues(song: Score, all: [Pass]) {
+fn check_cues(song: Score, all: [SectionPass]) {
   var counts = List.filled(song.sections.size, 0)
   for pass in all { counts[pass.section] += 1 }
   for index, section in song.sections {
@@ -116,19 +116,19 @@ fn check_cues(song: Score, all: [Pass]) {
   }
 }
 
-fn mark_cut(edit all: List<Pass>, cut: Cut, song: Score) {
+fn mark_cut(edit all: List<SectionPass>, cut: Cut, song: Score) {
   proved require score.are_names_distinct(song.sections)
   claim all.size == (old all).size
   claim if succeeds {
     every at, pass in old all {
-      all[at] == Pass { ..pass, is_cut: pass.is_cut or covers(song, cut, old all, at) }
+      all[at] == SectionPass { ..pass, is_cut: pass.is_cut or covers(song, cut, old all, at) }
     }
   }
 
   for index in covered_by(cut, song, all) { all[index].is_cut = true }
 }
 
-fn covered_by(cut: Cut, song: Score, all: [Pass]) -> List<Size> {
+fn covered_by(cut: Cut, song: Score, all: [SectionPass]) -> List<Size> {
   proved require score.are_names_distinct(song.sections)
   claim if succeeds {
     every at in 0..all.size { result.has(at) == covers(song, cut, all, at) }
@@ -150,7 +150,7 @@ fn covered_by(cut: Cut, song: Score, all: [Pass]) -> List<Size> {
 }
 
 // Returns the positions of the passes that `place` names. There's at least one.
-fn find(place: Place, line: Line, song: Score, all: [Pass]) -> List<Size> {
+fn find(place: Place, line: Line, song: Score, all: [SectionPass]) -> List<Size> {
   proved require score.are_names_distinct(song.sections)
   claim if succeeds {
     result.is_sorted() and every at in result { at < all.size }
@@ -182,20 +182,4 @@ fn find(place: Place, line: Line, song: Score, all: [Pass]) -> List<Size> {
 
 fn too_few_passes(line: Line, name: Str, count: Int) -> score.Refusal {
   line.refusal("{name} has only {count.with_noun("pass", "passes")}")
-}
-
-// Returns "Verse (2nd)", or "Bridge" for an only pass. `names` has each section's name.
-pub fn Pass.label(self, names: [Text]) -> Text {
-  if @is_only { names[@section] } else { "{names[@section]} ({@ordinal()})" }
-}
-
-// Returns "1st", "2nd" and so on.
-pub fn Pass.ordinal(self) -> Text { "{@number}{suffix(@number / 10 % 10, @number % 10)}" }
-
-table suffix(tens: Int, units: Int) -> Str {
-  1 | _ => "th"
-  _ | 1 => "st"
-  _ | 2 => "nd"
-  _ | 3 => "rd"
-  _ | _ => "th"
 }

@@ -39,11 +39,6 @@ test "a cut that makes no sense is refused" {
   expect shown("{verses}; cut: A, through C, pass 3; cut: D") == "this leaves nothing to sing"
 }
 
-test "ordinals" {
-  expect [1, 2, 3, 4, 11, 12, 21, 113].map(n => Pass { section: 0, number: n }.ordinal()).join(" ")
-    == "1st 2nd 3rd 4th 11th 12th 21st 113th"
-}
-
 test "a cue needs its pass to exist, though it may be cut" {
   expect shown("A; cue 2: Again") == "A has only 1 pass"
   expect shown("A; cue 2: Again; :|; cut: A, pass 2") == "A1 (A2)"

@@ -1,11 +1,12 @@
 // Turns the passes into what a singer follows: a start, numbered jumps and an end.
-import ./passes { Pass }
-import ./score { Count, Item, Refusal, Score, Section }
+import ./parts { Part, Pass }
+import ./passes
+import ./score { Count, Item, Refusal, Score }
 import ./walk
 
 pub data Jump {
-  from: Size,    // the section that it leaves at the end of
-  to: Size,      // the section that it lands at the start of
+  from: Size,    // the part that it leaves at the end of
+  to: Size,      // the part that it lands at the start of
   step: Size,    // where it lands in the sung order
   mark: Item?,   // the printed mark that it starts by obeying, if any
   is_cut: Bool,  // whether it leaves out something that's printed
@@ -13,6 +14,7 @@ pub data Jump {
 }
 
 pub data Route {
+  parts: List<Part>,
   passes: List<Pass>,  // with the ones that are cut
   sung: List<Pass>,
   left_out: List<List<Pass>>,  // what's cut just before each pass that's sung, and then at the end
@@ -34,7 +36,8 @@ pub fn plan(song: Score) -> Route {
   // The passes are the trail's sections, so until the cuts are made, no coda precedes its return.
   claim if succeeds {
     walk.follow(song.items) returns trail
-      and passes.are_passes_of(trail, result.passes)
+      and passes.list(song) returns whole
+      and passes.are_passes_of(trail, whole)
       and walk.do_codas_wait(song.items, trail)
   }
 
@@ -45,7 +48,10 @@ pub fn plan(song: Score) -> Route {
 
   claim if succeeds { result.sung == result.passes.filter(pass => not pass.is_cut) }
   claim if succeeds {
-    passes.are_numbered(result.passes) and passes.are_cuts_right(song, result.passes)
+    passes.list(song) returns whole
+      and passes.are_numbered(whole)
+      and passes.are_cuts_right(song, whole)
+      and parts.split(song, whole) == (result.parts, result.passes)
   }
 
   // The notes have every pass that's cut, once and where it falls, and none that's sung.
@@ -55,31 +61,31 @@ pub fn plan(song: Score) -> Route {
       and put_back(result.left_out, result.sung) == result.passes
   }
 
-  claim if succeeds { result.bars == bars_in(song.sections, result.sung) }
+  claim if succeeds { result.bars == bars_in(result.parts, result.sung) }
   claim if succeeds and song.total is some(stated) { result.bars == stated.bars }
   claim if succeeds {
-    every jump in result.jumps { is_warning_right(song.sections, jump) }
+    every jump in result.jumps { is_warning_right(result.parts, jump) }
   }
 
   // The choir never has to turn back without a warning, whether or not there's a jump there.
   claim if succeeds {
     every step in 1..result.sung.size {
-      turns_back(song.sections, result.sung[step - 1], result.sung[step])
+      turns_back(result.parts, result.sung[step - 1], result.sung[step])
         == any jump in result.jumps { jump.step == step and jump.back_to_page is not none }
     }
   }
 
-  all = passes.list(song)
-  (sung, jumps) = join_up(song.sections, all)
-  bars = total_bars(song.sections, sung)
+  (printed, all) = parts.split(song, passes.list(song))
+  (sung, jumps) = join_up(printed, all)
+  bars = total_bars(printed, sung)
   if song.total is some(stated) and stated.bars != bars {
     fail stated.line.refusal("the sung order comes to {bars.with_noun("bar")}")
   }
 
-  Route { passes: all, sung, left_out: runs_left_out(all), jumps, bars }
+  Route { parts: printed, passes: all, sung, left_out: runs_left_out(all), jumps, bars }
 }
 
-// The sections that a singer goes through, who reads on from `start` to the tail of each jump in
+// The parts that a singer goes through, who reads on from `start` to the tail of each jump in
 // turn, takes it, and after the last one reads on to `end`.
 spec fn follow(start: Int, jumps: [Jump], end: Int) -> List<Int> {
   last = jumps.last() else return range_list(start, end + 1)
@@ -94,15 +100,15 @@ spec fn can_follow(start: Int, jumps: [Jump], end: Int) -> Bool {
 
 spec fn leads_through(jumps: [Jump], sung: [Pass]) -> Bool {
   if sung.is_empty() { return jumps.is_empty() }
-  start = sung[0].section
-  end = sung[sung.size - 1].section
-  can_follow(start, jumps, end) and follow(start, jumps, end) == sung.map(pass => Int(pass.section))
+  start = sung[0].part
+  end = sung[sung.size - 1].part
+  can_follow(start, jumps, end) and follow(start, jumps, end) == sung.map(pass => Int(pass.part))
 }
 
 spec fn is_at_its_step(sung: [Pass], jump: Jump) -> Bool {
   0 < jump.step < sung.size
-    and sung[jump.step - 1].section == jump.from
-    and sung[jump.step].section == jump.to
+    and sung[jump.step - 1].part == jump.from
+    and sung[jump.step].part == jump.to
 }
 
 spec fn count_sung(all: [Pass]) -> Int { all.count(pass => not pass.is_cut) }
@@ -113,7 +119,7 @@ spec fn has_gone_back_for(coda: Count, so_far: [Pass], sung: [Pass]) -> Bool {
   last = so_far.last() else return false
   if last.next_mark?.symbol is some(:go_back(back)) and back.goal is some(:coda(number)) {
     step = count_sung(so_far)
-    return number == coda and 0 < step < sung.size and sung[step].section <= sung[step - 1].section
+    return number == coda and 0 < step < sung.size and sung[step].part <= sung[step - 1].part
   }
 
   has_gone_back_for(coda, so_far[..so_far.size - 1], sung)
@@ -135,43 +141,38 @@ spec fn put_back(runs: [List<Pass>], sung: [Pass]) -> List<Pass> {
   put_back(runs[..runs.size - 1], sung[..sung.size - 1]) + [last] + run
 }
 
-spec fn bars_in(sections: [Section], sung: [Pass]) -> Int {
-  sung.sum(pass => if pass.section < sections.size {
-    sections[pass.section].bars.count()
-  } else {
-    0
-  })
+spec fn bars_in(printed: [Part], sung: [Pass]) -> Int {
+  sung.sum(pass => if pass.part < printed.size { printed[pass.part].bars.count() } else { 0 })
 }
 
-spec fn is_warning_right(sections: [Section], jump: Jump) -> Bool {
-  if jump.from >= sections.size or jump.to >= sections.size { return false }
-  page = sections[jump.to].first_page
-  if page < sections[jump.from].last_page {
+spec fn is_warning_right(printed: [Part], jump: Jump) -> Bool {
+  if jump.from >= printed.size or jump.to >= printed.size { return false }
+  page = printed[jump.to].first_page
+  if page < printed[jump.from].last_page {
     jump.back_to_page == page
   } else {
     jump.back_to_page is none
   }
 }
 
-spec fn turns_back(sections: [Section], from: Pass, to: Pass) -> Bool {
-  from.section < sections.size
-    and to.section < sections.size
-    and sections[to.section].first_page < sections[from.section].last_page
+spec fn turns_back(printed: [Part], from: Pass, to: Pass) -> Bool {
+  from.part < printed.size
+    and to.part < printed.size
+    and printed[to.part].first_page < printed[from.part].last_page
 }
 
 // Drops the passes that are cut, and adds a jump wherever the choir doesn't just read on.
-fn join_up(sections: [Section], all: [Pass]) -> (List<Pass>, List<Jump>) {
+fn join_up(printed: [Part], all: [Pass]) -> (List<Pass>, List<Jump>) {
   claim result.0 == all.filter(pass => not pass.is_cut) and leads_through(result.1, result.0)
   claim every at in 1..result.1.size { result.1[at - 1].step < result.1[at].step }
   claim every jump in result.1 {
     is_at_its_step(result.0, jump)
-      and is_warning_right(sections, jump)
+      and is_warning_right(printed, jump)
       and is_after_its_return(all, result.0, jump)
   }
 
   claim every step in 1..result.0.size {
-    result.0[step].section == result.0[step - 1].section + 1
-      or any jump in result.1 { jump.step == step }
+    result.0[step].part == result.0[step - 1].part + 1 or any jump in result.1 { jump.step == step }
   }
 
   sung = all.filter(pass => not pass.is_cut)
@@ -185,7 +186,7 @@ fn join_up(sections: [Section], all: [Pass]) -> (List<Pass>, List<Jump>) {
     invariant every jump in jumps { is_after_its_return(all, sung, jump) }
     invariant every jump in jumps { jump.step <= step and is_at_its_step(sung, jump) }
     invariant every done in 1..min(step + 1, sung.size) {
-      sung[done].section == sung[done - 1].section + 1 or any jump in jumps { jump.step == done }
+      sung[done].part == sung[done - 1].part + 1 or any jump in jumps { jump.step == done }
     }
 
     if not pass.is_cut { step += 1 }
@@ -196,15 +197,15 @@ fn join_up(sections: [Section], all: [Pass]) -> (List<Pass>, List<Jump>) {
 
     if pass.is_cut or step == sung.size { continue }
     next = sung[step]
-    if next.section == pass.section + 1 { continue }
+    if next.part == pass.part + 1 { continue }
     is_return_cut_out = symbol is some(:to_coda(coda)) and active_coda != coda
     jumps.push(Jump {
-      from: pass.section,
-      to: next.section,
+      from: pass.part,
+      to: next.part,
       step,
       mark: if is_return_cut_out { none } else { pass.next_mark },
       is_cut: is_return_cut_out or all[at + 1].is_cut,
-      back_to_page: backward_turn(sections[pass.section], sections[next.section]),
+      back_to_page: backward_turn(printed[pass.part], printed[next.part]),
     })
   }
 
@@ -212,7 +213,7 @@ fn join_up(sections: [Section], all: [Pass]) -> (List<Pass>, List<Jump>) {
 }
 
 fn goes_back_at(sung: [Pass], step: Size) -> Bool {
-  0 < step < sung.size and sung[step].section <= sung[step - 1].section
+  0 < step < sung.size and sung[step].part <= sung[step - 1].part
 }
 
 fn runs_left_out(all: [Pass]) -> List<List<Pass>> {
@@ -231,16 +232,16 @@ fn runs_left_out(all: [Pass]) -> List<List<Pass>> {
   runs + [run]
 }
 
-fn backward_turn(from: Section, to: Section) -> Count? {
+fn backward_turn(from: Part, to: Part) -> Count? {
   if to.first_page < from.last_page { to.first_page } else { none }
 }
 
-fn total_bars(sections: [Section], sung: [Pass]) -> Int {
-  claim if succeeds { result == bars_in(sections, sung) }
+fn total_bars(printed: [Part], sung: [Pass]) -> Int {
+  claim if succeeds { result == bars_in(printed, sung) }
 
   var total = 0
   for pass in sung {
-    total = total.checked_add(sections[pass.section].bars.count())
+    total = total.checked_add(printed[pass.part].bars.count())
       else fail Refusal { line: none, reason: "the song has too many bars to count" }
   }
 

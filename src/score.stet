@@ -45,10 +45,6 @@ pub fn Section.cue(self, pass: Int) -> Text? {
   cue.words
 }
 
-pub fn Section.pages(self) -> Text {
-  if @first_page == @last_page { "p. {@first_page}" } else { "pp. {@first_page}–{@last_page}" }
-}
-
 // A cut could otherwise mean either of two sections.
 pub spec fn are_names_distinct(sections: [Section]) -> Bool {
   every at, section in sections {
