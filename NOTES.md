@@ -48,7 +48,7 @@ None.
 - A page start is refused unless its page and its bar are both the section's, and neither is its
   first. So is a page that's given twice, or a later page that doesn't start at a later bar.
 - In a numbered list, every name in a note has its bars. In the directions' legs, only a part's has.
-- In the directions, a jump's bars have a line under its leg, as in "After bar 32 go to bar 41, page
+- In the directions, a jump's bars have a line under its leg, as in "after bar 32 go to bar 41, page
   8". For a backward turn, the page is left to the warning on the next line.
 - Each return is taken once, unless it closes an ending, when it's taken as often as that ending.
 - A return, a To Coda or a Fine inside a repeat waits for the last time round. If that time round

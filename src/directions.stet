@@ -13,7 +13,8 @@ pub fn write(song: Score, way: Route, left: Int, right: Int) -> Block {
   badge_width = glyphs.badge_width("START")
   indent = left + badge_width + gap
   words_right = right - Style.strong.width(way.bars.with_noun("bar")) - gap
-  names = way.parts.map(part => lettering.contain_direction(song.sections[part.section].name))
+  names = song.sections.map(section => lettering.contain_direction(section.name))
+  full_names = way.parts.map(part => part.full_name(song, names[part.section]))
   var step = 0
   for number in 0..=way.jumps.size {
     leg = way.leg(number)
@@ -29,13 +30,14 @@ pub fn write(song: Score, way: Route, left: Int, right: Int) -> Block {
     } else {
       jump = way.jumps[number - 1]
       page.shapes.push(glyphs.badge("{number}", left + badge_width / 2, y, glyphs.jump_color(jump)))
-      write_jump(edit page, jump, labels, indent, words_right)
+      signpost: Text? = if song.is_numbered { way.signpost(jump) } else { none }
+      write_jump(edit page, jump, labels, signpost, indent, words_right)
     }
 
     // The last leg also has the note for what's cut after it.
     end = step + leg.size + if number == way.jumps.size { 1 } else { 0 }
     for each in step..end {
-      if notes.before(each, way, names) is some(note) {
+      if notes.before(each, way, full_names) is some(note) {
         page.write(note, :body, indent, words_right)
       }
     }
@@ -49,9 +51,10 @@ pub fn write(song: Score, way: Route, left: Int, right: Int) -> Block {
   Block { height: page.height, shapes: ["<g class='directions'>\n{page.shapes}</g>\n"] }
 }
 
-fn write_jump(edit page: Block, jump: Jump, labels: Str, left: Int, right: Int) {
+fn write_jump(edit page: Block, jump: Jump, labels: Str, signpost: Text?, left: Int, right: Int) {
   link = if jump.is_cut { " to " } else { ": " }
   page.write("{jump.reason()}{link}{labels}", :body, left, right)
+  if signpost is some(words) { page.write(words, :body, left, right) }
   if jump.back_to_page is some(target) {
     page.shapes.push(glyphs.warning(left - 1, page.next_line(:warning)))
     page.write("Turn back to page {target}", :warning, left + glyphs.warning_width, right)

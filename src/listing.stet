@@ -6,12 +6,13 @@ import ./route { Route }
 import ./score { Score }
 
 pub fn write(song: Score, way: Route) -> Text {
-  names = way.parts.map(part => safe(song.sections[part.section].name))
+  names = song.sections.map(section => safe(section.name))
+  full_names = way.parts.map(part => part.full_name(song, names[part.section]))
   var rows = List<List<Text>>()
   for pass in way.sung {
     part = way.parts[pass.part]
     cue = safe(song.sections[pass.section].cue(pass.number) else "")
-    var row: List<Text> = [names[pass.part], pass.ordinal(), part.bars.count().with_noun("bar")]
+    var row: List<Text> = [names[pass.section], pass.ordinal(), part.bars.count().with_noun("bar")]
     if song.is_numbered { row.push(part.bars.label()) }
     rows.push(row + [part.pages(), cue])
   }
@@ -23,15 +24,16 @@ pub fn write(song: Score, way: Route) -> Text {
     if way.jumps.get(jumps_made) is some(jump) and jump.step == step {
       jumps_made += 1
       text.add("({jumps_made}) {jump.reason()}")
+      if song.is_numbered { text.add(" - {way.signpost(jump)}") }
       if jump.back_to_page is some(page) { text.add(" - TURN BACK to page {page}") }
       text.add("\n")
     }
 
-    if notes.before(step, way, names) is some(note) { text.add("{note}\n") }
+    if notes.before(step, way, full_names) is some(note) { text.add("{note}\n") }
     text.add("    {row.trim_end()}\n")
   }
 
-  if notes.before(way.sung.size, way, names) is some(note) { text.add("{note}\n") }
+  if notes.before(way.sung.size, way, full_names) is some(note) { text.add("{note}\n") }
   "{text}{way.summary()}\n"
 }
 

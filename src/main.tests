@@ -217,6 +217,53 @@ test "a numbered list has a column for its bars" with scenarios {
   })
 }
 
+test "a numbered list's jumps say where they leave and land" with scenarios {
+  list = """
+    title: Evening Song
+    section: Intro, bars 1-4, page 1
+    Segno
+    section: Verse, 16 bars, pages 1-2
+      cue 1: The day is done
+      cue 2: The stars come out
+    To Coda
+    section: Bridge, bars 21-28, page 3
+    D.S. al Coda
+    Coda
+    section: Amen, bar 29, page 4
+    """
+  with_tool(() => {
+    expect listed(list) == """
+      Evening Song
+          Intro   1st   4 bars  b. 1–4    p. 1
+          Verse   1st  16 bars  b. 5–20   pp. 1–2  The day is done
+          Bridge  1st   8 bars  b. 21–28  p. 3
+      (1) D.S. al Coda - after bar 28 go to bar 5 - TURN BACK to page 1
+          Verse   2nd  16 bars  b. 5–20   pp. 1–2  The stars come out
+      (2) To Coda - after bar 20 go to bar 29, page 4
+          Amen    1st    1 bar  b. 29     p. 4
+      45 bars, 2 jumps, 1 backward page turn
+
+      """
+    expect listed(list + "; cut: Verse, pass 2")
+      .lines()
+      .has("Ignore D.S. al Coda after Bridge b. 21–28. Leave out: Verse b. 5–20 (2nd)")
+  })
+}
+
+fn refused_with(directions: Str) -> Text {
+  ran = run_command("--text", input: shorthand.list(directions))
+  expect ran.exit_code == 1 and ran.stdout == ""
+  ran.stderr.trim_prefix("roadmap: ").trim_end()
+}
+
+test "a gap in the bar numbers is refused by its line" with scenarios {
+  with_tool(() => {
+    expect refused_with("section: Intro, bars 1-4, page 1; section: Verse, bars 6-20, page 1")
+      == `line 2, "section: Verse, bars 6-20, page 1": `
+        + "it has to start just after bar 4, where Intro ends"
+  })
+}
+
 test "a large map is shrunk to fit, with a warning if that's by more than a quarter"
     with scenarios {
   warning = "roadmap: warning: the map was shrunk to fit one sheet, and may be hard to read\n"

@@ -2,7 +2,7 @@
 import ./route { Route }
 
 // The note for the run of cut passes that falls before this step of the sung order, if there is
-// one. The step after the last stands for the end of the song. `names` has each part's name.
+// one. The step after the last stands for the end of the song. `names` has each part's full name.
 pub fn before(step: Size, way: Route, names: [Text]) -> Text? {
   run = way.left_out[step]
   first = try run.first()

@@ -9,6 +9,11 @@ pub fn Part.pages(self) -> Text {
   if @first_page == @last_page { "p. {@first_page}" } else { "pp. {@first_page}–{@last_page}" }
 }
 
+// Adds its bars to its section's name, if the list is numbered.
+pub fn Part.full_name(self, song: Score, name: Str) -> Text {
+  if song.is_numbered { "{name} {@bars.label()}" } else { name }
+}
+
 // One part's share of a pass through its section.
 pub data Pass {
   section: Size,

@@ -59,6 +59,25 @@ test "the legs are spelled out under the map, with their bars" {
   expect turning.has("Total: 6 bars")
 }
 
+test "in a numbered list, the directions give each jump's bars and page, and each note's bars" {
+  svg = drawn(shorthand.list("section: A, bars 9-12, page 1; B; :|; C; D; cut: C"))
+  expect texts(between(svg, "<g class='directions'", "Total"))[..13] == [
+    "6 bars",
+    "START",
+    "A (1st) › B (1st)",
+    "6 bars",
+    "1",
+    "Repeat: A (2nd) › B (2nd)",
+    "after bar 14 go to bar 9",
+    "Turn back to page 1",
+    "4 bars",
+    "2",
+    "Cut to D",
+    "after bar 14 go to bar 18, page 4",
+    "Leave out: C b. 15–17",
+  ]
+}
+
 test "the directions say which mark to ignore" {
   svg = drawn(shorthand.list("A; Segno; B; To Coda; C; D.S. al Coda; Coda; D; cut: B, pass 2"))
   expect texts(svg).has("Ignore D.S. al Coda after C. Leave out: B (2nd)")

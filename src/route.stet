@@ -255,6 +255,13 @@ pub fn Route.leg(self, number: Size) -> [Pass] {
   @sung[start..end]
 }
 
+// Says where a jump in a numbered list leaves and lands. A backward turn's page is in its warning.
+pub fn Route.signpost(self, jump: Jump) -> Text {
+  (from, to) = (@parts[jump.from], @parts[jump.to])
+  page = if jump.back_to_page is none { ", page {to.first_page}" } else { "" }
+  "after bar {from.bars.last} go to bar {to.bars.first}{page}"
+}
+
 // Says why the jump is made, as in "Repeat" or "D.S. al Coda, then cut".
 pub fn Jump.reason(self) -> Text {
   // "Repeat, then cut" would be a puzzling name for an arrow that points forward.
