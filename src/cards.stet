@@ -168,7 +168,7 @@ fn Card.body(self, right: Int) -> Block {
   block.height += 3
   indent = @cue_indent()
   for visit in @visits {
-    write_visit(edit block, visit, @section.cue(visit.pass.number), indent, right)
+    write_visit(edit block, visit, visit.pass.cue(@section), indent, right)
   }
 
   block

@@ -15,10 +15,15 @@ pub fn write(song: Score, way: Route, left: Int, right: Int) -> Block {
   words_right = right - Style.strong.width(way.bars.with_noun("bar")) - gap
   names = song.sections.map(section => lettering.contain_direction(section.name))
   full_names = way.parts.map(part => part.full_name(song, names[part.section]))
+  leg_names = way.parts.map(part => {
+    name = names[part.section]
+    if part.bars == song.sections[part.section].bars { name } else { part.full_name(song, name) }
+  })
+
   var step = 0
   for number in 0..=way.jumps.size {
     leg = way.leg(number)
-    labels = leg.map(pass => pass.label(names)).join(" › ")
+    labels = leg.map(pass => pass.label(leg_names)).join(" › ")
     bars = leg.sum(pass => way.parts[pass.part].bars.count())
 
     rule(edit page, left, right)

@@ -11,7 +11,7 @@ pub fn write(song: Score, way: Route) -> Text {
   var rows = List<List<Text>>()
   for pass in way.sung {
     part = way.parts[pass.part]
-    cue = safe(song.sections[pass.section].cue(pass.number) else "")
+    cue = safe(pass.cue(song.sections[pass.section]) else "")
     var row: List<Text> = [names[pass.section], pass.ordinal(), part.bars.count().with_noun("bar")]
     if song.is_numbered { row.push(part.bars.label()) }
     rows.push(row + [part.pages(), cue])

@@ -250,6 +250,64 @@ test "a numbered list's jumps say where they leave and land" with scenarios {
   })
 }
 
+test "a cut by bar splits its section, and the cue goes with the first part that's sung"
+    with scenarios {
+  list = """
+    section: Intro, bars 1-4, page 2
+    |:
+    section: Verse, bars 5-20, pages 2-3
+      page 3 starts at bar 13
+      cue 1: When I am down
+      cue 2: There is no life
+    :|
+    section: Solo, 8 bars, page 4
+    section: Close, 4 bars, page 5
+    cut: bars 5-12, pass 2
+    cut: Solo
+    total: 32 bars
+    """
+  with_tool(() => {
+    expect listed(list) == """
+          Intro  1st  4 bars  b. 1–4    p. 2
+          Verse  1st  8 bars  b. 5–12   p. 2  When I am down
+          Verse  1st  8 bars  b. 13–20  p. 3
+      (1) Repeat, then cut - after bar 20 go to bar 13, page 3
+      Leave out: Verse b. 5–12 (2nd)
+          Verse  2nd  8 bars  b. 13–20  p. 3  There is no life
+      (2) Cut - after bar 20 go to bar 29, page 5
+      Leave out: Solo b. 21–28
+          Close  1st  4 bars  b. 29–32  p. 5
+      32 bars, 2 jumps, 0 backward page turns
+
+      """
+  })
+}
+
+test "cuts by bar may overlap and cross sections, and a section's name comes first" with scenarios {
+  list = """
+    section: Verse, bars 101-116, pages 7-9
+      page 8 starts at bar 105
+      page 9 starts at bar 113
+      cue: Gloria
+    section: Chorus, 8 bars, page 9
+    section: Bars 1-8, 8 bars, page 10
+    cut: bars 111-114
+    cut: bars 113-118
+    cut: Bars 1-8
+    """
+  with_tool(() => {
+    expect listed(list) == """
+          Verse   1st  10 bars  b. 101–110  pp. 7–8  Gloria
+      (1) Cut - after bar 110 go to bar 119, page 9
+      Leave out: Verse b. 111–116, Chorus b. 117–118
+          Chorus  1st   6 bars  b. 119–124  p. 9
+      Stop after Chorus b. 119–124. Leave out: Bars 1-8 b. 125–132
+      16 bars, 1 jump, 0 backward page turns
+
+      """
+  })
+}
+
 fn refused_with(directions: Str) -> Text {
   ran = run_command("--text", input: shorthand.list(directions))
   expect ran.exit_code == 1 and ran.stdout == ""
@@ -261,6 +319,19 @@ test "a gap in the bar numbers is refused by its line" with scenarios {
     expect refused_with("section: Intro, bars 1-4, page 1; section: Verse, bars 6-20, page 1")
       == `line 2, "section: Verse, bars 6-20, page 1": `
         + "it has to start just after bar 4, where Intro ends"
+  })
+}
+
+test "a cut by bar is refused if it lacks a page start or a pass" with scenarios {
+  with_tool(() => {
+    expect refused_with(
+      "section: Intro, bars 1-4, page 1; section: Verse, 16 bars, pages 1-2; cut: bars 9-12"
+    )
+      == `line 2, "section: Verse, 16 bars, pages 1-2": a cut splits it, `
+        + `so add "page 2 starts at bar N" under it, with the bar for N`
+    expect refused_with(
+      "|:; section: Verse, bars 1-8, page 1; :|; section: Amen, 2 bars, page 1; cut: bars 7-9, pass 2"
+    ) == `line 5, "cut: bars 7-9, pass 2": bar 9 has only 1 pass`
   })
 }
 

@@ -1,6 +1,6 @@
-// Numbers each pass through a section, and marks the ones that the conductor has cut.
+// Numbers each pass through a section, and takes out the bars that the conductor has cut.
 import unicode
-import ./score { Cut, Item, Line, Place, Score }
+import ./score { Bars, Cut, Item, Line, Place, Score, Section }
 import ./walk
 
 pub data SectionPass {
@@ -8,10 +8,10 @@ pub data SectionPass {
   number: Int,  // counted before any cut, so that verse 3 is still verse 3 when verse 2 is cut
   next_mark: Item? = none,  // the first mark that's obeyed on leaving it
   is_only: Bool = false,  // whether its section has no other pass
-  is_cut: Bool = false,
+  sung: List<Bars>,  // each unbroken run of its bars that isn't cut
 }
 
-// Returns every pass that the printed directions call for, in order. At least one isn't cut.
+// Returns every pass that the printed directions call for, in order. At least one bar is sung.
 pub fn list(song: Score) -> List<SectionPass> {
   proved require score.are_names_distinct(song.sections)
   claim if succeeds { are_numbered(result) and are_cuts_right(song, result) }
@@ -21,8 +21,9 @@ pub fn list(song: Score) -> List<SectionPass> {
       and walk.do_codas_wait(song.items, trail)
   }
 
-  var all = number(walk.follow(song.items))
-  check_cues(song, all)
+  var all = number(walk.follow(song.items), song.sections)
+  counts = count_passes(song, all)
+  check_cues(song, counts)
   spec uncut = all
   for done, cut in song.cuts {
     invariant every at, pass in all {
@@ -30,11 +31,17 @@ pub fn list(song: Score) -> List<SectionPass> {
     }
 
     invariant every at, pass in all {
-      pass.is_cut == any earlier in 0..done { covers(song, song.cuts[earlier], uncut, at) }
+      every bar: Int {
+        holds(pass.sung, bar)
+          == (holds(uncut[at].sung, bar)
+            and not any earlier in 0..done { covers(song, song.cuts[earlier], uncut, at, bar) })
+      }
     }
 
-    mark_cut(edit all, cut, song)
-    if all.all(pass => pass.is_cut) { fail cut.line.refusal("this leaves nothing to sing") }
+    mark_cut(edit all, cut, song, counts)
+    if all.all(pass => pass.sung.is_empty()) {
+      fail cut.line.refusal("this leaves nothing to sing")
+    }
   }
 
   all
@@ -58,32 +65,49 @@ pub spec fn are_numbered(all: [SectionPass]) -> Bool {
   }
 }
 
+pub spec fn holds(runs: [Bars], bar: Int) -> Bool {
+  any run in runs { run.first <= bar <= run.last }
+}
+
+// Whether the place names this pass, or any of its bars.
 spec fn is_named(song: Score, place: Place, pass: SectionPass) -> Bool {
-  pass.section < song.sections.size
-    and unicode.name_key(song.sections[pass.section].name) == unicode.name_key(place.name)
-    and (place.pass is none or place.pass == pass.number)
+  section = song.sections.get(pass.section) else return false
+  (place.pass is none or place.pass == pass.number) and match place.bars {
+    none => unicode.name_key(section.name) == unicode.name_key(place.name)
+    some(bars) => max(bars.first, section.bars.first) <= min(bars.last, section.bars.last)
+  }
 }
 
 // A pass is in a stretch if that has started, and didn't end at an earlier pass.
-spec fn covers(song: Score, cut: Cut, all: [SectionPass], at: Int) -> Bool {
+spec fn covers(song: Score, cut: Cut, all: [SectionPass], at: Int, bar: Int) -> Bool {
   if not (0 <= at < all.size) { return false }
-  through = cut.through else return is_named(song, cut.from, all[at])
+  through = cut.through else {
+    return is_named(song, cut.from, all[at])
+      and if cut.from.bars is some(bars) { bars.first <= bar <= bars.last }
+  }
+
   any first in 0..=at {
     is_named(song, cut.from, all[first])
       and every between in first..at { not is_named(song, through, all[between]) }
   }
 }
 
-// Nothing that the conductor cut is sung, and nothing else is lost.
+// No bar that the conductor cut is sung, and no other is lost.
 pub spec fn are_cuts_right(song: Score, all: [SectionPass]) -> Bool {
   every at, pass in all {
-    pass.is_cut == any cut in song.cuts { covers(song, cut, all, at) }
+    song.sections.get(pass.section) is some(section) and every bar: Int {
+      holds(pass.sung, bar)
+        == (section.bars.first <= bar <= section.bars.last
+          and not any cut in song.cuts { covers(song, cut, all, at, bar) })
+    }
   }
 }
 
-fn number(trail: [Item]) -> List<SectionPass> {
+fn number(trail: [Item], sections: [Section]) -> List<SectionPass> {
   claim are_passes_of(trail, result) and are_numbered(result)
-  claim every pass in result { not pass.is_cut }
+  claim every pass in result {
+    pass.section < sections.size and pass.sung == [sections[pass.section].bars]
+  }
 
   var all = List<SectionPass>(), counts = Map<Size, Int>()
   for item in trail {
@@ -94,19 +118,25 @@ fn number(trail: [Item]) -> List<SectionPass> {
 
     if item.symbol is :section(section) {
       counts.increment(section)
-      all.push(SectionPass { section, number: counts[section] })
+      all.push(SectionPass { section, number: counts[section], sung: [sections[section].bars] })
     } else if all.last() is some(last) and last.next_mark is none {
       all[all.size - 1].next_mark = item
     }
   }
 
-  all.map(pass => SectionPass { ..pass, is_only: counts[pass.section] == 1 })
+  for edit pass in all { pass.is_only = counts[pass.section] == 1 }
+  all
+}
+
+// Returns how many passes each section has.
+fn count_passes(song: Score, all: [SectionPass]) -> List<Int> {
+  var counts = List.filled(song.sections.size, 0)
+  for pass in all { counts[pass.section] += 1 }
+  counts
 }
 
 // A cue for a verse that's never reached means that a repeat has been listed too few times.
-fn check_cues(song: Score, all: [SectionPass]) {
-  var counts = List.filled(song.sections.size, 0)
-  for pass in all { counts[pass.section] += 1 }
+fn check_cues(song: Score, counts: [Int]) {
   for index, section in song.sections {
     for pass, cue in section.cues {
       if pass is some(wanted) and wanted > counts[index] {
@@ -116,68 +146,86 @@ fn check_cues(song: Score, all: [SectionPass]) {
   }
 }
 
-fn mark_cut(edit all: List<SectionPass>, cut: Cut, song: Score) {
-  proved require score.are_names_distinct(song.sections)
-  claim all.size == (old all).size
-  claim if succeeds {
-    every at, pass in old all {
-      all[at] == SectionPass { ..pass, is_cut: pass.is_cut or covers(song, cut, old all, at) }
+fn mark_cut(edit all: List<SectionPass>, cut: Cut, song: Score, counts: [Int]) {
+  for (index, bars) in covered_by(cut, song, all, counts) {
+    all[index].sung = without(all[index].sung, bars)
+  }
+}
+
+fn without(runs: [Bars], cut: Bars) -> List<Bars> {
+  claim every bar: Int {
+    holds(result, bar) == (holds(runs, bar) and not (cut.first <= bar <= cut.last))
+  }
+
+  var left = List<Bars>()
+  for run in runs {
+    if run.first < cut.first {
+      left.push(Bars { ..run, last: min(run.last, cut.first - 1) })
+    }
+
+    if cut.last < run.last {
+      left.push(Bars { ..run, first: max(run.first, cut.last + 1) })
     }
   }
 
-  for index in covered_by(cut, song, all) { all[index].is_cut = true }
+  left
 }
 
-fn covered_by(cut: Cut, song: Score, all: [SectionPass]) -> List<Size> {
-  proved require score.are_names_distinct(song.sections)
-  claim if succeeds {
-    every at in 0..all.size { result.has(at) == covers(song, cut, all, at) }
-  }
-
-  starts = find(cut.from, cut.line, song, all)
-  through = cut.through else return starts
+// Returns the position of each pass that the cut touches, with the bars to cut from it.
+fn covered_by(cut: Cut, song: Score, all: [SectionPass], counts: [Int]) -> List<(Size, Bars)> {
+  (starts, from) = find(cut.from, cut.line, song, all, counts)
+  through = cut.through else return starts.map(index => (index, from))
   [first] = starts else fail cut.line.refusal("say which pass of {cut.from.name} it starts at")
-  ends = find(through, cut.line, song, all)
+  (ends, _) = find(through, cut.line, song, all, counts)
   last =
     ends.first_where(index => index >= first) else fail cut.line.refusal("it ends before it starts")
-
-  // The stretch runs from the one pass that starts it to the next that can end it.
-  prove is_named(song, cut.from, all[first]) and is_named(song, through, all[last])
-  prove every at in first..last { not is_named(song, through, all[at]) }
-  stretch: List<Size> = List.filled_by(last - first + 1, offset => first + offset)
-  prove every at in first..=last { stretch[at - first] == at }
-  stretch
+  List.filled_by(last - first + 1, offset => {
+    index: Size = first + offset
+    (index, song.sections[all[index].section].bars)
+  })
 }
 
-// Returns the positions of the passes that `place` names. There's at least one.
-fn find(place: Place, line: Line, song: Score, all: [SectionPass]) -> List<Size> {
-  proved require score.are_names_distinct(song.sections)
-  claim if succeeds {
-    result.is_sorted() and every at in result { at < all.size }
+// Returns the positions of the passes that `place` names, and its bars. There's at least one pass.
+fn find(
+  place: Place,
+  line: Line,
+  song: Score,
+  all: [SectionPass],
+  counts: [Int],
+) -> (List<Size>, Bars) {
+  (is_meant, bars) = sections_meant(place, line, song)
+  for index, section in song.sections {
+    if is_meant[index] and place.pass is some(wanted) and wanted > counts[index] {
+      name = if place.bars is none {
+        place.name
+      } else {
+        "bar {max(bars.first, section.bars.first)}"
+      }
+
+      fail too_few_passes(line, name, counts[index])
+    }
   }
 
-  claim if succeeds {
-    every at, pass in all { result.has(at) == is_named(song, place, pass) }
-  }
-
-  key = unicode.name_key(place.name)
-  section = song.sections.find_where(each => unicode.name_key(each.name) == key)
-    else fail line.refusal("no section is called {place.name}")
   var found = List<Size>()
   for index, pass in all {
-    invariant found.is_sorted() and every at in found { at < index }
-    invariant every at in 0..index { found.has(at) == is_named(song, place, all[at]) }
-
-    if pass.section == section and (place.pass is none or place.pass == pass.number) {
+    if is_meant[pass.section] and (place.pass is none or place.pass == pass.number) {
       found.push(index)
     }
   }
 
-  if found.is_empty() {
-    fail too_few_passes(line, place.name, all.count(pass => pass.section == section))
+  (found, bars)
+}
+
+// Returns whether each section has any of the place's bars, and those bars.
+fn sections_meant(place: Place, line: Line, song: Score) -> (List<Bool>, Bars) {
+  if place.bars is some(bars) {
+    return (song.sections.map(section => section.bars.overlaps(bars)), bars)
   }
 
-  found
+  key = unicode.name_key(place.name)
+  named = song.sections.find_where(each => unicode.name_key(each.name) == key)
+    else fail line.refusal("no section is called {place.name}")
+  (List.filled_by(song.sections.size, index => index == named), song.sections[named].bars)
 }
 
 fn too_few_passes(line: Line, name: Str, count: Int) -> score.Refusal {

@@ -1,14 +1,17 @@
 import ./reader
 import ./shorthand
 
-// Each pass with its number, in brackets if it's cut, or else the reason for a refusal.
+// Each pass with its number, in brackets if it's cut, or else the reason for a refusal. One that's
+// partly cut has the bars that are left.
 fn shown(directions: Str) -> Text {
   song = reader.read(shorthand.list(directions))
   all = list(song) catch refusal { return refusal.reason }
   all
     .map(pass => {
       name = "{song.sections[pass.section].name}{pass.number}"
-      if pass.is_cut { "({name})" } else { name }
+      if pass.sung.is_empty() { return "({name})" }
+      if pass.sung == [song.sections[pass.section].bars] { return name }
+      "{name}[{pass.sung.map(bars => "{bars.first}-{bars.last}").join(" ")}]"
     })
     .join(" ")
 }
@@ -42,4 +45,20 @@ test "a cut that makes no sense is refused" {
 test "a cue needs its pass to exist, though it may be cut" {
   expect shown("A; cue 2: Again") == "A has only 1 pass"
   expect shown("A; cue 2: Again; :|; cut: A, pass 2") == "A1 (A2)"
+}
+
+// B has bars 15 and 16, and C has 17 to 19.
+const numbered = "section: A, bars 5-14, page 1; |:; B; C; :|; D"
+
+test "a cut by bar takes those bars every time, or in one pass, across sections too" {
+  expect shown("{numbered}; cut: bars 7-8; cut: bar 11") == "A1[5-6 9-10 12-14] B1 C1 B2 C2 D1"
+  expect shown("{numbered}; cut: bars 14-17") == "A1[5-13] (B1) C1[18-19] (B2) C2[18-19] D1"
+  expect shown("{numbered}; cut: bars 16-17, pass 2") == "A1 B1 C1 B2[15-15] C2[18-19] D1"
+}
+
+test "a cut by bar needs each bar's pass, and has to leave something" {
+  expect shown("{numbered}; cut: bars 13-16, pass 2") == "bar 13 has only 1 pass"
+  expect shown("{numbered}; cut: bars 16-23, pass 2") == "bar 20 has only 1 pass"
+  expect shown("{numbered}; cut: bar 16, pass 3") == "bar 16 has only 2 passes"
+  expect shown("{numbered}; cut: bars 5-9; cut: bars 10-23") == "this leaves nothing to sing"
 }

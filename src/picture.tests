@@ -36,6 +36,16 @@ test "in a numbered list, a card gives its bars" {
     == ["START|A|b. 1–1000|1,000 bars · p. 1|once", "B|b. 1001|1 bar · p. 2|once|END"]
 }
 
+test "each part has a card, and its bars in the legs" {
+  directions = "Segno; section: A, bars 1-8, page 1; cue: Sing; D.S.; B; cut: bars 1-3, pass 2"
+  expect card_texts(directions) == [
+    "START|Segno|A|b. 1–3|3 bars · p. 1|1st|Sing|2nd|cut",
+    "A|b. 4–8|5 bars · p. 1|1st|1|2nd|Sing|D.S.",
+    "B|b. 9–10|2 bars · p. 2|once|END",
+  ]
+  expect texts(drawn(shorthand.list(directions))).has("D.S., then cut to A b. 4–8 (2nd) › B")
+}
+
 test "cards spread out for their cues, but only as far as the paper allows" {
   list = shorthand.list("A; cue: Now the darkness gathers, stars begin to peep; B; C; D")
   expect see(drawn(list, 1)).cards[0].words().has("Now the darkness gathers, stars begin to peep")

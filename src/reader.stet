@@ -24,7 +24,8 @@ pub fn read(list: Str) -> Score {
     fail Refusal { line: none, reason: "the list has no sections" }
   }
 
-  reader.score
+  cuts = reader.score.cuts.map(cut => reader.with_bars(cut))
+  Score { ..reader.score, cuts }
 }
 
 // An editor shows each of these as the end of a line. CR LF has to come before CR.
@@ -183,6 +184,26 @@ fn read_place(line: Line, parts: [Str]) -> Place {
   }
 
   fail line.refusal("write a cut like \"cut: Verse, pass 2, through Chorus\"")
+}
+
+// This waits for the whole list, since a section that's called "Bars 1-8" may come after its cut.
+fn Reader.with_bars(self, cut: Cut) -> Cut {
+  if cut.through is not none { return cut }
+  Cut { ..cut, from: Place { ..cut.from, bars: @bars_called(cut.from.name, cut.line) } }
+}
+
+// Returns none if the name is a section's, or doesn't give bars.
+fn Reader.bars_called(self, name: Str, line: Line) -> Bars? {
+  (first, last) = try parse_range(name, "bar")
+  if @name_keys.has(unicode.name_key(name)) { return none }
+  bars = checked_bars(@score, line, first, last)
+  for bar in [first, last] {
+    if not @score.sections.any(section => section.bars.has(bar)) {
+      fail line.refusal("there's no bar {bar}")
+    }
+  }
+
+  bars
 }
 
 // Returns none if the line isn't a mark.

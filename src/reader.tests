@@ -174,6 +174,22 @@ test "a cut names one place or two" {
     == `write a cut like "cut: Verse, pass 2, through Chorus"`
 }
 
+test "a cut's words give bars, unless they're a section's name" {
+  expect read(long_verse + "cut: Bars 3 – 20, pass 2").cuts[0].from
+    == Place { name: "Bars 3 – 20", bars: Bars { first: 3, last: 20 }, pass: 2 }
+  length = each("bars 1-16", "16 bars")
+  expect read("cut: bars 1-8\nsection: Bars 1-8, {length}, page 1").cuts[0].from.bars is none
+}
+
+test "a cut's bars have to exist" {
+  first = "section: A, bars 5-8, page 1\n"
+  expect reason(first + "cut: bars 4-6") == "there's no bar 4"
+  expect reason(first + "cut: bars 6-9") == "there's no bar 9"
+  expect reason(first + "cut: bars 7-6") == "its bars run backward"
+  expect reason("section: A, 8 bars, page 1\ncut: bar 2")
+    == `to use bar numbers, give the first section's, like "bars 1-8"`
+}
+
 test "a total is a number of bars, given once" {
   expect reason("total: many") == `write a total like "total: 84 bars"`
   expect reason("total: 8 bars\ntotal: 8 bars") == "the song already has a total"

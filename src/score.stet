@@ -27,6 +27,10 @@ pub data Bars { first: Count, last: Count } where first <= last
 
 pub fn Bars.count(self) -> Count { @last - @first + 1 }
 
+pub fn Bars.has(self, bar: Int) -> Bool { @first <= bar <= @last }
+
+pub fn Bars.overlaps(self, other: Bars) -> Bool { @first <= other.last and other.first <= @last }
+
 pub fn Bars.label(self) -> Text {
   if @first == @last { "b. {@first}" } else { "b. {@first}–{@last}" }
 }
@@ -128,8 +132,9 @@ pub type Symbol =
 
 pub data Item { symbol: Symbol, line: Line }
 
-// A section by its name. With no pass, it stands for each of them.
-pub data Place { name: Text, pass: Count? }
+// A section by its name, or else the bars that the name gives, as "bars 33-40" does. With no pass,
+// it stands for each of them.
+pub data Place { name: Text, bars: Bars? = none, pass: Count? }
 
 pub data Cut { from: Place, through: Place?, line: Line }
 
