@@ -308,6 +308,61 @@ test "cuts by bar may overlap and cross sections, and a section's name comes fir
   })
 }
 
+test "a stretch may run from one bar to another, over a return" with scenarios {
+  list = """
+    section: A, bars 1-8, page 1
+    To Coda
+    section: B, 4 bars, pages 2-3
+    D.C. al Coda
+    Coda
+    section: C, 4 bars, page 4
+    cut: bar 5, pass 1, through bar 4
+    cut: bar 16
+    """
+  with_tool(() => {
+    expect listed(list) == """
+          A  1st  4 bars  b. 1–4    p. 1
+      Leave out: A b. 5–8 (1st), B b. 9–12, A b. 1–4 (2nd)
+          A  2nd  4 bars  b. 5–8    p. 1
+      (1) Cut - after bar 8 go to bar 13, page 4
+          C  1st  3 bars  b. 13–15  p. 4
+      Stop after C b. 13–15. Leave out: C b. 16
+      11 bars, 1 jump, 0 backward page turns
+
+      """
+  })
+}
+
+test "a stretch may have a bar at one end and a section at the other" with scenarios {
+  list = """
+    |:
+    section: Verse, bars 997-1004, pages 1-2
+      page 2 starts at bar 1001
+    ending 1
+    section: Turn, 2 bars, page 2
+    :|
+    ending 2
+    section: Link, 2 bars, page 3
+    section: Amen, 2 bars, page 3
+    cut: bar 1003, pass 1, through Turn
+    cut: Link, through bar 1009
+    """
+  with_tool(() => {
+    expect listed(list) == """
+          Verse  1st  6 bars  b. 997–1002   pp. 1–2
+      (1) Cut - after bar 1002 go to bar 997 - TURN BACK to page 1
+      Leave out: Verse b. 1003–1004 (1st), Turn b. 1005–1006
+          Verse  2nd  6 bars  b. 997–1002   pp. 1–2
+          Verse  2nd  2 bars  b. 1003–1004  p. 2
+      (2) Cut - after bar 1004 go to bar 1010, page 3
+      Leave out: Link b. 1007–1008, Amen b. 1009
+          Amen   1st   1 bar  b. 1010       p. 3
+      15 bars, 2 jumps, 1 backward page turn
+
+      """
+  })
+}
+
 fn refused_with(directions: Str) -> Text {
   ran = run_command("--text", input: shorthand.list(directions))
   expect ran.exit_code == 1 and ran.stdout == ""

@@ -78,7 +78,35 @@ spec fn is_named(song: Score, place: Place, pass: SectionPass) -> Bool {
   }
 }
 
-// A pass is in a stretch if that has started, and didn't end at an earlier pass.
+// The place's first and last bars, if it names this pass. A section's name stands for all of its
+// own.
+spec fn ends_of(song: Score, place: Place, pass: SectionPass) -> (Int, Int) {
+  if place.bars is some(bars) { return (bars.first, bars.last) }
+  section = song.sections.get(pass.section) else return (0, 0)
+  (section.bars.first, section.bars.last)
+}
+
+// Compares two points in the order before cuts. Each is a pass's position and one of its bars.
+spec fn is_before(a: (Int, Int), b: (Int, Int)) -> Bool { a.0 < b.0 or (a.0 == b.0 and a.1 < b.1) }
+
+// Whether a stretch that starts in the pass at `first` has started by this point, and hasn't come
+// to its end since.
+spec fn is_in_stretch(
+  song: Score,
+  from: Place,
+  through: Place,
+  all: [SectionPass],
+  first: Int,
+  point: (Int, Int),
+) -> Bool {
+  if not (0 <= first <= point.0 < all.size) { return false }
+  start = (first, ends_of(song, from, all[first]).0)
+  not is_before(point, start) and every at in first..=point.0 {
+    end = (at, ends_of(song, through, all[at]).1)
+    not (is_named(song, through, all[at]) and not is_before(end, start) and is_before(end, point))
+  }
+}
+
 spec fn covers(song: Score, cut: Cut, all: [SectionPass], at: Int, bar: Int) -> Bool {
   if not (0 <= at < all.size) { return false }
   through = cut.through else {
@@ -88,7 +116,7 @@ spec fn covers(song: Score, cut: Cut, all: [SectionPass], at: Int, bar: Int) -> 
 
   any first in 0..=at {
     is_named(song, cut.from, all[first])
-      and every between in first..at { not is_named(song, through, all[between]) }
+      and is_in_stretch(song, cut.from, through, all, first, (at, bar))
   }
 }
 
@@ -176,12 +204,19 @@ fn covered_by(cut: Cut, song: Score, all: [SectionPass], counts: [Int]) -> List<
   (starts, from) = find(cut.from, cut.line, song, all, counts)
   through = cut.through else return starts.map(index => (index, from))
   [first] = starts else fail cut.line.refusal("say which pass of {cut.from.name} it starts at")
-  (ends, _) = find(through, cut.line, song, all, counts)
-  last =
-    ends.first_where(index => index >= first) else fail cut.line.refusal("it ends before it starts")
+  (ends, to) = find(through, cut.line, song, all, counts)
+  last = ends.first_where(index => index > first or (index == first and to.last >= from.first))
+    else fail cut.line.refusal("it ends before it starts")
   List.filled_by(last - first + 1, offset => {
     index: Size = first + offset
-    (index, song.sections[all[index].section].bars)
+    whole = song.sections[all[index].section].bars
+    (
+      index,
+      Bars {
+        first: if index == first { from.first } else { whole.first },
+        last: if index == last { to.last } else { whole.last },
+      },
+    )
   })
 }
 

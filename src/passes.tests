@@ -62,3 +62,23 @@ test "a cut by bar needs each bar's pass, and has to leave something" {
   expect shown("{numbered}; cut: bar 16, pass 3") == "bar 16 has only 2 passes"
   expect shown("{numbered}; cut: bars 5-9; cut: bars 10-23") == "this leaves nothing to sing"
 }
+
+test "a stretch runs from a bar, or a section's first, to a bar, or a section's last" {
+  expect shown("{numbered}; cut: bar 13, through B") == "A1[5-12] (B1) C1 B2 C2 D1"
+  expect shown("{numbered}; cut: bar 13, through A") == "A1[5-12] B1 C1 B2 C2 D1"
+  expect shown("{numbered}; cut: C, pass 1, through bar 17") == "A1 B1 C1[18-19] B2 C2 D1"
+  expect shown("{numbered}; cut: bar 14, through bar 15, pass 2")
+    == "A1[5-13] (B1) (C1) B2[16-16] C2 D1"
+}
+
+test "a stretch ends the next time that its last bar comes" {
+  expect shown("{numbered}; cut: bar 18, pass 1, through bar 18")
+    == "A1 B1 C1[17-17 19-19] B2 C2 D1"
+  expect shown("{numbered}; cut: bar 18, pass 1, through bar 17")
+    == "A1 B1 C1[17-17] (B2) C2[18-19] D1"
+  expect shown(
+    "{numbered}; cut: bar 18, pass {each("2, through bar 17", "1, through bar 17, pass 1")}"
+  ) == "it ends before it starts"
+  expect shown("{numbered}; cut: bar 18, through D") == "say which pass of bar 18 it starts at"
+  expect shown("{numbered}; cut: A, through bar 18, pass 3") == "bar 18 has only 2 passes"
+}

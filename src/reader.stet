@@ -188,8 +188,14 @@ fn read_place(line: Line, parts: [Str]) -> Place {
 
 // This waits for the whole list, since a section that's called "Bars 1-8" may come after its cut.
 fn Reader.with_bars(self, cut: Cut) -> Cut {
-  if cut.through is not none { return cut }
-  Cut { ..cut, from: Place { ..cut.from, bars: @bars_called(cut.from.name, cut.line) } }
+  from = Place { ..cut.from, bars: @bars_called(cut.from.name, cut.line) }
+  end = cut.through else return Cut { ..cut, from }
+  through = Place { ..end, bars: @bars_called(end.name, cut.line) }
+  if [from.bars, through.bars].any(bars => bars is some(run) and run.count() > 1) {
+    fail cut.line.refusal("each end of a stretch has to be one bar or one section")
+  }
+
+  Cut { ..cut, from, through }
 }
 
 // Returns none if the name is a section's, or doesn't give bars.

@@ -190,6 +190,16 @@ test "a cut's bars have to exist" {
     == `to use bar numbers, give the first section's, like "bars 1-8"`
 }
 
+test "each end of a stretch is one bar that exists, or one section" {
+  first = "section: Bars 1-8, bars 5-8, page 1\n"
+  expect reason(first + "cut: bars 1-8, through bars 1-8") == "accepted"
+  expect reason(first + "cut: bar 5, through bar 9") == "there's no bar 9"
+  expect reason(first + each("cut: bars 5-6, through bar 7", "cut: bar 5, through bars 6-7"))
+    == "each end of a stretch has to be one bar or one section"
+  expect reason("section: A, 8 bars, page 1\ncut: A, through bar 2")
+    == `to use bar numbers, give the first section's, like "bars 1-8"`
+}
+
 test "a total is a number of bars, given once" {
   expect reason("total: many") == `write a total like "total: 84 bars"`
   expect reason("total: 8 bars\ntotal: 8 bars") == "the song already has a total"
