@@ -1,4 +1,5 @@
 // Checks that each arrow can be traced in the finished SVG, with the real sizes of its labels.
+import ./numbered
 import ./picture
 import ./reader
 import ./route
@@ -133,8 +134,12 @@ fn check_traceable(list: Str, columns: Int) {
 
 type Columns = Int where 1 <= it <= 6
 
-test "a made-up song's arrows can be traced" (sketch: songs.Sketch, columns: Columns) {
-  check_traceable(songs.compose(sketch).list(), columns)
+test "a made-up song's arrows can be traced" (
+  sketch: songs.Sketch,
+  numbering: numbered.Numbering,
+  columns: Columns,
+) {
+  check_traceable(numbered.either_way(sketch, numbering).list(), columns)
 }
 
 test "a tangled list's arrows can be traced" {

@@ -1,4 +1,5 @@
 import random
+import ./numbered
 import ./reader
 import ./shorthand
 import ./songs
@@ -8,14 +9,14 @@ fn check_listing(song: songs.Song) {
   var expected = List<Text>()
   for number, leg in song.legs() {
     turn = if leg.back_to_page is some(page) { " - TURN BACK to page {page}" } else { "" }
-    if number > 0 { expected.push("({number}) {leg.reason}{turn}") }
+    signpost = if leg.signpost is some(words) { " - {words}" } else { "" }
+    if number > 0 { expected.push("({number}) {leg.reason}{signpost}{turn}") }
     for pass in leg.passes {
       if song.note_before(pass) is some(note) { expected.push(note) }
       section = song.sections[pass.section]
       cue = if pass.cue is some(words) { " {words}" } else { "" }
-      expected.push(
-        "{section.name} {pass.ordinal()} {section.bars.with_noun("bar")} {section.pages()}{cue}"
-      )
+      bars = section.bars.with_noun("bar") + section.numbers()
+      expected.push("{section.name} {pass.ordinal()} {bars} {section.pages()}{cue}")
     }
   }
 
@@ -27,8 +28,9 @@ fn check_listing(song: songs.Song) {
 
 test "the listing has each pass with its cue, each jump with its warning, each note and the total" (
   sketch: songs.Sketch,
+  numbering: numbered.Numbering,
 ) {
-  check_listing(songs.compose(sketch))
+  check_listing(numbered.either_way(sketch, numbering))
 }
 
 // The list as it's sung with no cuts, with the name of each mark that's obeyed.
@@ -55,7 +57,7 @@ fn uncut_song(list: Str) -> songs.Song {
     last_page: section.last_page,
   })
 
-  songs.Song { lines: [list], sections, passes }
+  songs.Song { lines: list.lines().map(line => Text(line)), sections, passes }
 }
 
 test "a tangled list is listed by the same rules, whichever of its passes are cut" {
@@ -80,6 +82,52 @@ test "so is each choice of cuts around a coda" {
   )
   song = uncut_song(shorthand.list(directions))
   for bits in 0..(1 << song.passes.size) { check_listing(song.with_cuts(u32(bits))) }
+}
+
+test "so is a tangled list that's cut by bar" {
+  set_time_limit(120s)
+  var rng = random.new(2), split = 0
+  for seed in 0..5_000 {
+    song = uncut_song(shorthand.list(tangles.make(seed))) catch _ { continue }
+    for count in 1..=4 {
+      cuts = List.filled_by(count, _ => {
+        (start, length, flag) = (u16(rng.below(1000)), u8(rng.below(24)), rng.below(2) == 0)
+        if rng.below(2) == 0 {
+          numbered.Cut.range(start, length, flag)
+        } else {
+          numbered.Cut.stretch(start, length, flag)
+        }
+      })
+
+      cut = numbered.number(song, numbered.Numbering { bars_before: 990, page_pick: 0, cuts })
+      if cut.sections.size > song.sections.size { split += 1 }
+      check_listing(cut)
+    }
+  }
+
+  expect split > 2_000
+}
+
+test "and so is each stretch of bars around a coda, with a page turn in each section" {
+  set_time_limit(120s)
+  song = uncut_song(
+    shorthand.list(
+      "section: A, 2 bars, pages 1-2; Segno; section: B, 3 bars, pages 2-3; To Coda; "
+        + "section: C, 3 bars, pages 3-4; D.S. al Coda; Coda; section: D, 2 bars, pages 4-5; D.C."
+    )
+  )
+  bars = song.bars(song.passes)
+  (page_pick, is_terse) = (u8(each(0, 1)), each(false, true))
+  for start in 0..bars {
+    for length in 0..bars - start {
+      cut = numbered.Cut.stretch(u16(start), u8(length), is_terse)
+      check_listing(numbered.number(song, numbered.Numbering {
+        bars_before: 0,
+        page_pick,
+        cuts: [cut],
+      }))
+    }
+  }
 }
 
 test "a note can't send control characters to the terminal" {

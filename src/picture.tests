@@ -1,3 +1,4 @@
+import ./numbered
 import ./reader
 import ./sheet { Point, Sheet, number, see }
 import ./shorthand
@@ -139,9 +140,10 @@ type Columns = Int where 1 <= it <= 6
 
 test "following the drawn arrows gives the sung order, the total and each backward turn" (
   sketch: songs.Sketch,
+  numbering: numbered.Numbering,
   columns: Columns,
 ) {
-  song = songs.compose(sketch)
+  song = numbered.either_way(sketch, numbering)
   legs = song.legs()
   svg = drawn(song.list(), columns)
   seen = see(svg)
@@ -154,7 +156,8 @@ test "following the drawn arrows gives the sung order, the total and each backwa
   loop {
     order.push(at)
     words = seen.cards[at].words()
-    size = words.first_where(each => each.contains(" bars · ")) else panic("no bars")
+    size = words.first_where(each => each.contains(" bars · ") or each.starts_with("1 bar · "))
+      else panic("no bars")
     bars += number(size.cut(' ').0)
     if by_number.get(next_arrow) is some(arrow) and arrow.from == at {
       expect words.has("{next_arrow}")
@@ -179,9 +182,10 @@ test "following the drawn arrows gives the sung order, the total and each backwa
 
 test "the whole map is on one sheet, in its own shape and no smaller than it has to be" (
   sketch: songs.Sketch,
+  numbering: numbered.Numbering,
   columns: Count,
 ) {
-  seen = see(drawn(songs.compose(sketch).list(), columns))
+  seen = see(drawn(numbered.either_way(sketch, numbering).list(), columns))
   root = seen.rest.all("svg")[0]
   page = seen.rest.frame()
   expect root.get("viewBox") == "0 0 {page.right} {page.bottom}"
@@ -205,16 +209,19 @@ fn mark_words(mark: Str) -> Text? {
 
 test "each card has its marks, and each of its passes with the cue and the jump that follows" (
   sketch: songs.Sketch,
+  numbering: numbered.Numbering,
   columns: Columns,
 ) {
-  song = songs.compose(sketch)
+  song = numbered.either_way(sketch, numbering)
   legs = song.legs()
   for index, card in see(drawn(song.list(), columns)).cards {
     section = song.sections[index]
     var expected = List<Text>()
     if song.sung()[0].section == index { expected.push("START") }
     expected += section.opening.filter_map(mark => mark_words(mark))
-    expected.push("{section.name} {section.bars} bars · {section.pages()}")
+    expected.push(
+      "{section.name}{section.numbers()} {section.bars.with_noun("bar")} · {section.pages()}"
+    )
     for pass in song.passes.filter(each => each.section == index) {
       expected.push(if pass.is_only { "once" } else { pass.ordinal() })
       if pass.is_cut {
@@ -241,23 +248,25 @@ test "each card has its marks, and each of its passes with the cue and the jump 
 
 test "the directions give each leg's sections, bars, warning and notes, and then the total" (
   sketch: songs.Sketch,
+  numbering: numbered.Numbering,
   columns: Columns,
 ) {
-  song = songs.compose(sketch)
+  song = numbered.either_way(sketch, numbering)
   var expected_words = List<Text>(), expected_bars = List<Text>()
   for number, leg in song.legs() {
     label = if number == 0 { "START" } else { "{number}" }
-    names = leg.passes.map(pass => song.label(pass))
-    expected_bars.push("{label}: {song.bars(leg.passes)} bars")
+    names = leg.passes.map(pass => song.label(pass, is_in_leg: true))
+    expected_bars.push("{label}: {song.bars(leg.passes).with_noun("bar")}")
     link = if leg.reason.lower_ascii().ends_with("cut") { " to" } else { ":" }
     expected_words.push(if number == 0 { label } else { "{label} {leg.reason}{link}" })
     expected_words.push(names.join(" › "))
+    if leg.signpost is some(words) { expected_words.push(words) }
     if leg.back_to_page is some(page) { expected_words.push("Turn back to page {page}") }
     expected_words += leg.passes.filter_map(pass => song.note_before(pass))
   }
 
   if song.note_before(none) is some(note) { expected_words.push(note) }
-  expected_words.push("Total: {song.bars(song.sung()).with_commas()} bars")
+  expected_words.push("Total: {song.bars(song.sung()).with_noun("bar")}")
 
   // A leg's bars are set against the right edge, level with its number. The key is left out.
   var words = List<Text>(), bars = List<Text>(), badges = Map<Int, Text>()
@@ -286,12 +295,13 @@ const leftward = "\u{5d0}\u{5ea}\u{627}\u{64a}\u{710}\u{72c}\u{780}\u{7a5}\u{1e9
 // last letter before it runs leftward. A left-to-right mark counts as a letter.
 test "in any script, each name and each pass in the directions comes to the right of the last" (
   sketch: songs.Sketch,
+  numbering: numbered.Numbering,
   pick: u8,
   is_number_first: Bool,
 ) {
   letters = leftward.char_list()
   letter = letters[Int(pick) % letters.size]
-  var song = reader.read(songs.compose(sketch).list())
+  var song = reader.read(numbered.either_way(sketch, numbering).list())
   way = route.plan(song)
   for index, edit section in song.sections {
     section.name = if is_number_first { "{index} {letter}" } else { "Part {letter} {index}" }

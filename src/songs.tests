@@ -54,6 +54,17 @@ pub data Printed {
   opening: List<Text> = [],  // the marks before it
   cues: List<Text> = [],
   closing: List<Text> = [],  // the marks after it
+  first_bar: Int? = none,
+  is_part: Bool = false,
+}
+
+pub fn Printed.first(self) -> Int { @first_bar else panic("the song isn't numbered") }
+pub fn Printed.last(self) -> Int { @first() + @bars - 1 }
+
+// Its bar numbers after a space, or nothing if it has none.
+pub fn Printed.numbers(self) -> Text {
+  first = @first_bar else return ""
+  if @bars == 1 { " b. {first}" } else { " b. {first}–{@last()}" }
 }
 
 pub data Pass {
@@ -81,6 +92,7 @@ pub fn Song.list(self) -> Text { @lines.join("\n") }
 pub data Leg {
   passes: List<Pass>,
   reason: Text = "",
+  signpost: Text? = none,
   back_to_page: Int? = none,
   is_cut: Bool = false,
 }
@@ -107,6 +119,7 @@ fn Song.jump(self, from: Size, to: Size) -> Leg {
   has_no_return = @has_lost_its_return(from + 1)
   is_cut = to > from + 1 or has_no_return
   page = @sections[reached].first_page
+  is_backward = page < @sections[left].last_page
   Leg {
     passes: [@passes[to]],
     reason: match @passes[from + 1].via {
@@ -114,7 +127,10 @@ fn Song.jump(self, from: Size, to: Size) -> Leg {
       some(mark) if reached <= left and not has_no_return => "{mark}, then cut"
       else => "Cut"
     },
-    back_to_page: if page < @sections[left].last_page { page } else { none },
+    signpost: @sections[reached].first_bar.map(bar => {
+      "after bar {@sections[left].last()} go to bar {bar}{if is_backward { "" } else { ", page {page}" }}"
+    }),
+    back_to_page: if is_backward { page } else { none },
     is_cut,
   }
 }
@@ -129,8 +145,9 @@ fn Song.has_lost_its_return(self, at: Size) -> Bool {
     and next.section > last.section
 }
 
-pub fn Song.label(self, pass: Pass) -> Text {
-  name = @sections[pass.section].name
+pub fn Song.label(self, pass: Pass, is_in_leg: Bool = false) -> Text {
+  section = @sections[pass.section]
+  name = section.name + if is_in_leg and not section.is_part { "" } else { section.numbers() }
   if pass.is_only { name } else { "{name} ({pass.ordinal()})" }
 }
 
