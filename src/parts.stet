@@ -28,22 +28,174 @@ pub data Pass {
 
 // Returns the parts in the order that they're printed, and their passes in the order of `whole`.
 pub fn split(song: Score, whole: [SectionPass]) -> (List<Part>, List<Pass>) {
+  proved require score.are_pages_in_order(song.sections)
+  proved require every section in song.sections { score.are_page_starts_sound(section) }
+  proved require every pass in whole { passes.are_runs_sound(song.sections, pass) }
+  claim if succeeds {
+    bars_of_parts(result.0, result.1) == bars_of_sections(song.sections, whole)
+  }
+
+  claim if succeeds { are_in_order(song.sections, result.0) }
+  claim if succeeds {
+    every part in result.0 {
+      has_its_pages(song.sections, part) and is_called_for(song.sections, whole, part)
+    }
+  }
+
+  starts = find_starts(song, whole)
   var all_parts = List<Part>(), firsts: List<Size> = [0]
-  for index, starts in find_starts(song, whole) {
-    all_parts += divide(song, index, starts)
+  for index in 0..song.sections.size {
+    invariant firsts.size == index + 1 and firsts[index] == all_parts.size
+    invariant every done in 0..index {
+      firsts[done] < firsts[done + 1] <= all_parts.size
+        and is_divided(
+          song.sections[done],
+          done,
+          starts[done],
+          all_parts[firsts[done]..firsts[done + 1]],
+        )
+    }
+
+    invariant are_in_order(song.sections, all_parts)
+    invariant if index == 0 {
+      all_parts.is_empty()
+    } else {
+      all_parts.last() is some(last)
+        and last.section == index - 1
+        and last.bars.last == song.sections[index - 1].bars.last
+        and last.last_page == song.sections[index - 1].last_page
+    }
+
+    invariant every part in all_parts {
+      has_its_pages(song.sections, part) and is_called_for(song.sections, whole, part)
+    }
+
+    all_parts += divide(song, index, starts[index])
     firsts.push(all_parts.size)
   }
 
   var all = List<Pass>()
-  for pass in whole {
+  for at, pass in whole {
+    invariant bars_of_parts(all_parts, all) == bars_of_sections(song.sections, whole[..at])
+
     add_passes(edit all, pass, all_parts, firsts[pass.section], firsts[pass.section + 1])
   }
 
   (all_parts, all)
 }
 
+// One bar in the order before cuts.
+spec data Bar { section: Int, pass: Int, number: Int, is_sung: Bool }
+
+spec fn bars_between(pass: SectionPass, first: Int, end: Int) -> List<Bar> {
+  range_list(first, end).map(number => Bar {
+    section: pass.section,
+    pass: pass.number,
+    number,
+    is_sung: passes.holds(pass.sung, number),
+  })
+}
+
+pub spec fn bars_of_sections(sections: [Section], whole: [SectionPass]) -> List<Bar> {
+  pass = whole.last() else return []
+  section = sections.get(pass.section) else return []
+  bars_of_sections(sections, whole[..whole.size - 1])
+    + bars_between(pass, section.bars.first, section.bars.last + 1)
+}
+
+spec fn bars_of(part: Part, pass: Pass) -> List<Bar> {
+  range_list(part.bars.first, part.bars.last + 1).map(number => Bar {
+    section: part.section,
+    pass: pass.number,
+    number,
+    is_sung: not pass.is_cut,
+  })
+}
+
+pub spec fn bars_of_parts(all_parts: [Part], all: [Pass]) -> List<Bar> {
+  pass = all.last() else return []
+  part = all_parts.get(pass.part) else return []
+  bars_of_parts(all_parts, all[..all.size - 1]) + bars_of(part, pass)
+}
+
+// Reading on from one part to the next skips no bar, and never turns a page backward.
+pub spec fn are_in_order(sections: [Section], all_parts: [Part]) -> Bool {
+  every at in 1..all_parts.size { follows(sections, all_parts[at - 1], all_parts[at]) }
+}
+
+spec fn follows(sections: [Section], before: Part, part: Part) -> Bool {
+  before.last_page <= part.first_page
+    and if part.section == before.section {
+      part.bars.first == before.bars.last + 1
+    } else {
+      part.section == before.section + 1
+        and part.section < sections.size
+        and before.bars.last == sections[before.section].bars.last
+        and part.bars.first == sections[part.section].bars.first
+    }
+}
+
+// Whether the list says that this bar is on this page, with nothing left to guess.
+spec fn is_on_page(section: Section, bar: Int, page: Count) -> Bool {
+  has_started = page == section.first_page
+    or bar == section.bars.last and page == section.last_page
+    or section.page_starts.get(page) is some(start) and start <= bar
+  has_not_ended = page == section.last_page
+    or bar == section.bars.first
+    or any next, start in section.page_starts { next == page + 1 and bar < start }
+  section.first_page <= page <= section.last_page and has_started and has_not_ended
+}
+
+pub spec fn has_its_pages(sections: [Section], part: Part) -> Bool {
+  sections.get(part.section) is some(section)
+    and is_on_page(section, part.bars.first, part.first_page)
+    and is_on_page(section, part.bars.last, part.last_page)
+}
+
+// A part starts its section, or else where some pass has a sung bar next to a cut one.
+pub spec fn is_called_for(sections: [Section], whole: [SectionPass], part: Part) -> Bool {
+  sections.get(part.section) is some(section)
+    and (part.bars.first == section.bars.first or is_edge(whole, part.section, part.bars.first))
+}
+
+spec fn is_edge(whole: [SectionPass], section: Int, bar: Int) -> Bool {
+  any pass in whole {
+    pass.section == section and passes.holds(pass.sung, bar - 1) != passes.holds(pass.sung, bar)
+  }
+}
+
+// The pieces are the section's bars in order, and none has one of `starts` after its first bar.
+spec fn is_divided(section: Section, index: Int, starts: Set<Count>, pieces: [Part]) -> Bool {
+  not pieces.is_empty()
+    and pieces[0].bars.first == section.bars.first
+    and pieces[pieces.size - 1].bars.last == section.bars.last
+    and every at, piece in pieces {
+      piece.section == index
+        and section.bars.first <= piece.bars.first
+        and piece.bars.last <= section.bars.last
+        and (at == 0 or piece.bars.first == pieces[at - 1].bars.last + 1)
+        and every start in starts { not (piece.bars.first < start <= piece.bars.last) }
+    }
+}
+
 // For each section, the bars that it's split just before.
 fn find_starts(song: Score, whole: [SectionPass]) -> List<Set<Count>> {
+  proved require every pass in whole { passes.are_runs_sound(song.sections, pass) }
+  claim result.size == song.sections.size
+  claim every index, section in song.sections {
+    every start in result[index] {
+      section.bars.first < start <= section.bars.last and is_edge(whole, index, start)
+    }
+  }
+
+  claim every pass in whole {
+    every run in pass.sung {
+      (run.first == song.sections[pass.section].bars.first or result[pass.section].has(run.first))
+        and (run.last == song.sections[pass.section].bars.last
+          or result[pass.section].has(run.last + 1))
+    }
+  }
+
   var starts = List.filled(song.sections.size, Set<Count>())
   for pass in whole {
     bars = song.sections[pass.section].bars
@@ -57,10 +209,51 @@ fn find_starts(song: Score, whole: [SectionPass]) -> List<Set<Count>> {
 }
 
 fn divide(song: Score, index: Size, starts: Set<Count>) -> List<Part> {
+  proved require index < song.sections.size and score.are_page_starts_sound(song.sections[index])
+  proved require song.sections[index].first_page <= song.sections[index].last_page
+  proved require every start in starts {
+    song.sections[index].bars.first < start <= song.sections[index].bars.last
+  }
+
+  claim if succeeds { is_divided(song.sections[index], index, starts, result) }
+  claim if succeeds {
+    are_in_order(song.sections, result)
+      and result[0].first_page == song.sections[index].first_page
+      and result[result.size - 1].last_page == song.sections[index].last_page
+  }
+
+  claim if succeeds {
+    every piece in result {
+      has_its_pages(song.sections, piece)
+        and (piece.bars.first == song.sections[index].bars.first or starts.has(piece.bars.first))
+    }
+  }
+
   section = song.sections[index]
   if not starts.is_empty() { check_page_starts(song, index) }
   var pieces = List<Part>(), first = section.bars.first, first_page = section.first_page
-  for start in starts.keys().sorted() {
+  sorted = starts.keys().sorted()
+  prove every at in 1..sorted.size { sorted[at - 1] < sorted[at] }
+  prove every start in starts { sorted.has(start) }
+  for done, start in sorted {
+    invariant pieces.size == done
+    invariant first == if done == 0 { section.bars.first } else { sorted[done - 1] }
+    invariant is_on_page(section, first, first_page)
+    invariant if done == 0 {
+      first_page == section.first_page
+    } else {
+      pieces[0].first_page == section.first_page and pieces[done - 1].last_page <= first_page
+    }
+
+    invariant every at, piece in pieces {
+      piece.section == index
+        and piece.bars.last == sorted[at] - 1
+        and piece.bars.first == if at == 0 { section.bars.first } else { sorted[at - 1] }
+    }
+
+    invariant every at in 1..done { pieces[at - 1].last_page <= pieces[at].first_page }
+    invariant every piece in pieces { has_its_pages(song.sections, piece) }
+
     bars = Bars { first, last: start - 1 }
     pieces.push(Part { section: index, bars, first_page, last_page: page_of(section, start - 1) })
     first = start
@@ -71,7 +264,15 @@ fn divide(song: Score, index: Size, starts: Set<Count>) -> List<Part> {
   pieces + [Part { section: index, bars, first_page, last_page: section.last_page }]
 }
 
+spec fn has_every_start(section: Section) -> Bool {
+  every page: Count {
+    if section.first_page < page <= section.last_page { section.page_starts.has(page) }
+  }
+}
+
 fn check_page_starts(song: Score, index: Size) {
+  claim if succeeds { has_every_start(song.sections[index]) }
+
   section = song.sections[index]
   for page in section.first_page..section.last_page {
     if section.page_starts.has(page + 1) { continue }
@@ -83,11 +284,29 @@ fn check_page_starts(song: Score, index: Size) {
   }
 }
 
-// This is only right for a section that has all of its page starts.
 fn page_of(section: Section, bar: Int) -> Count {
+  proved require score.are_page_starts_sound(section) and has_every_start(section)
+  proved require section.first_page <= section.last_page
+  claim is_on_page(section, bar, result)
+  claim result == section.first_page
+    or section.page_starts.get(result) is some(start) and start <= bar
+  claim every page, start in section.page_starts {
+    if start <= bar { page <= result }
+  }
+
   var found = section.first_page
   for page, start in section.page_starts {
+    invariant found == section.first_page
+      or section.page_starts.get(found) is some(own) and own <= bar
+    invariant every seen, its_start in section.page_starts {
+      if not _rest.has(seen) and its_start <= bar { seen <= found }
+    }
+
     if start <= bar { found = max(found, page) }
+  }
+
+  prove if found < section.last_page {
+    section.page_starts.get(found + 1) is some(next) and bar < next
   }
 
   found
@@ -95,8 +314,30 @@ fn page_of(section: Section, bar: Int) -> Count {
 
 // Adds a pass for each of the section's parts, which are `all_parts[first..end]`.
 fn add_passes(edit all: List<Pass>, whole: SectionPass, all_parts: [Part], first: Size, end: Size) {
+  proved require first < end <= all_parts.size
+  proved require every at in first..end {
+    all_parts[at].section == whole.section
+      and (at == first or all_parts[at].bars.first == all_parts[at - 1].bars.last + 1)
+      and every bar in all_parts[at].bars.first..=all_parts[at].bars.last {
+        passes.holds(whole.sung, bar) == passes.holds(whole.sung, all_parts[at].bars.first)
+      }
+  }
+
+  claim bars_of_parts(all_parts, all)
+    == bars_of_parts(all_parts, old all)
+      + bars_between(whole, all_parts[first].bars.first, all_parts[end - 1].bars.last + 1)
+
   var is_cue_due = true
   for part in first..end {
+    invariant part == first or all_parts[first].bars.first <= all_parts[part - 1].bars.last
+    invariant bars_of_parts(all_parts, all)
+      == bars_of_parts(all_parts, old all)
+        + if part == first {
+          []
+        } else {
+          bars_between(whole, all_parts[first].bars.first, all_parts[part - 1].bars.last + 1)
+        }
+
     is_sung = whole.sung.any(run => run.has(all_parts[part].bars.first))
     all.push(Pass {
       section: whole.section,

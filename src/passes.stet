@@ -16,6 +16,10 @@ pub fn list(song: Score) -> List<SectionPass> {
   proved require score.are_names_distinct(song.sections)
   claim if succeeds { are_numbered(result) and are_cuts_right(song, result) }
   claim if succeeds {
+    every pass in result { are_runs_sound(song.sections, pass) }
+  }
+
+  claim if succeeds {
     walk.follow(song.items) returns trail
       and are_passes_of(trail, result)
       and walk.do_codas_wait(song.items, trail)
@@ -27,7 +31,9 @@ pub fn list(song: Score) -> List<SectionPass> {
   spec uncut = all
   for done, cut in song.cuts {
     invariant every at, pass in all {
-      pass.section == uncut[at].section and pass.number == uncut[at].number
+      pass.section == uncut[at].section
+        and pass.number == uncut[at].number
+        and are_runs_sound(song.sections, pass)
     }
 
     invariant every at, pass in all {
@@ -120,12 +126,26 @@ spec fn covers(song: Score, cut: Cut, all: [SectionPass], at: Int, bar: Int) -> 
   }
 }
 
+spec fn is_in_section(sections: [Section], pass: SectionPass, bar: Int) -> Bool {
+  sections.get(pass.section) is some(section) and section.bars.first <= bar <= section.bars.last
+}
+
+// Each run is inside the pass's section, and touches no other.
+pub spec fn are_runs_sound(sections: [Section], pass: SectionPass) -> Bool {
+  pass.section < sections.size and every run in pass.sung {
+    is_in_section(sections, pass, run.first)
+      and is_in_section(sections, pass, run.last)
+      and not holds(pass.sung, run.first - 1)
+      and not holds(pass.sung, run.last + 1)
+  }
+}
+
 // No bar that the conductor cut is sung, and no other is lost.
 pub spec fn are_cuts_right(song: Score, all: [SectionPass]) -> Bool {
   every at, pass in all {
-    song.sections.get(pass.section) is some(section) and every bar: Int {
+    every bar: Int {
       holds(pass.sung, bar)
-        == (section.bars.first <= bar <= section.bars.last
+        == (is_in_section(song.sections, pass, bar)
           and not any cut in song.cuts { covers(song, cut, all, at, bar) })
     }
   }
@@ -175,9 +195,48 @@ fn check_cues(song: Score, counts: [Int]) {
 }
 
 fn mark_cut(edit all: List<SectionPass>, cut: Cut, song: Score, counts: [Int]) {
-  for (index, bars) in covered_by(cut, song, all, counts) {
+  proved require score.are_names_distinct(song.sections)
+  proved require every pass in all { are_runs_sound(song.sections, pass) }
+  claim all.size == (old all).size
+  claim if succeeds {
+    every at, pass in old all {
+      all[at].section == pass.section
+        and all[at].number == pass.number
+        and are_runs_sound(song.sections, all[at])
+    }
+  }
+
+  claim if succeeds {
+    every at, pass in old all {
+      every bar: Int {
+        holds(all[at].sung, bar)
+          == (holds(pass.sung, bar) and not covers(song, cut, old all, at, bar))
+      }
+    }
+  }
+
+  spec before = all
+  covered = covered_by(cut, song, all, counts)
+  for done, (index, bars) in covered {
+    invariant all.size == before.size
+    invariant every at, pass in before {
+      all[at].section == pass.section
+        and all[at].number == pass.number
+        and are_runs_sound(song.sections, all[at])
+    }
+
+    invariant every at, pass in before {
+      every bar: Int {
+        holds(all[at].sung, bar) == (holds(pass.sung, bar) and not lists(covered[..done], at, bar))
+      }
+    }
+
     all[index].sung = without(all[index].sung, bars)
   }
+}
+
+spec fn lists(covered: [(Size, Bars)], at: Int, bar: Int) -> Bool {
+  any each in covered { each.0 == at and each.1.first <= bar <= each.1.last }
 }
 
 fn without(runs: [Bars], cut: Bars) -> List<Bars> {
@@ -185,8 +244,17 @@ fn without(runs: [Bars], cut: Bars) -> List<Bars> {
     holds(result, bar) == (holds(runs, bar) and not (cut.first <= bar <= cut.last))
   }
 
+  claim every run in result {
+    (run.first == cut.last + 1 or any each in runs { each.first == run.first })
+      and (run.last == cut.first - 1 or any each in runs { each.last == run.last })
+  }
+
   var left = List<Bars>()
-  for run in runs {
+  for at, run in runs {
+    invariant every bar: Int {
+      holds(left, bar) == (holds(runs[..at], bar) and not (cut.first <= bar <= cut.last))
+    }
+
     if run.first < cut.first {
       left.push(Bars { ..run, last: min(run.last, cut.first - 1) })
     }
@@ -201,6 +269,17 @@ fn without(runs: [Bars], cut: Bars) -> List<Bars> {
 
 // Returns the position of each pass that the cut touches, with the bars to cut from it.
 fn covered_by(cut: Cut, song: Score, all: [SectionPass], counts: [Int]) -> List<(Size, Bars)> {
+  proved require score.are_names_distinct(song.sections)
+  claim if succeeds {
+    every at, pass in all {
+      every bar: Int {
+        if is_in_section(song.sections, pass, bar) {
+          lists(result, at, bar) == covers(song, cut, all, at, bar)
+        }
+      }
+    }
+  }
+
   (starts, from) = find(cut.from, cut.line, song, all, counts)
   through = cut.through else return starts.map(index => (index, from))
   [first] = starts else fail cut.line.refusal("say which pass of {cut.from.name} it starts at")
@@ -228,6 +307,21 @@ fn find(
   all: [SectionPass],
   counts: [Int],
 ) -> (List<Size>, Bars) {
+  proved require score.are_names_distinct(song.sections)
+  claim if succeeds {
+    result.0.is_sorted() and every at in result.0 { at < all.size }
+  }
+
+  claim if succeeds {
+    every at, pass in all { result.0.has(at) == is_named(song, place, pass) }
+  }
+
+  claim if succeeds {
+    every at in result.0 {
+      ends_of(song, place, all[at]) == (result.1.first, result.1.last)
+    }
+  }
+
   (is_meant, bars) = sections_meant(place, line, song)
   for index, section in song.sections {
     if is_meant[index] and place.pass is some(wanted) and wanted > counts[index] {
@@ -243,6 +337,9 @@ fn find(
 
   var found = List<Size>()
   for index, pass in all {
+    invariant found.is_sorted() and every at in found { at < index }
+    invariant every at in 0..index { found.has(at) == is_named(song, place, all[at]) }
+
     if is_meant[pass.section] and (place.pass is none or place.pass == pass.number) {
       found.push(index)
     }

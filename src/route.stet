@@ -24,6 +24,7 @@ pub data Route {
 
 pub fn plan(song: Score) -> Route {
   proved require score.are_names_distinct(song.sections) and score.are_pages_in_order(song.sections)
+  proved require every section in song.sections { score.are_page_starts_sound(section) }
   claim if succeeds { leads_through(result.jumps, result.sung) }
   claim if succeeds {
     every jump in result.jumps { is_at_its_step(result.sung, jump) }
@@ -51,7 +52,14 @@ pub fn plan(song: Score) -> Route {
     passes.list(song) returns whole
       and passes.are_numbered(whole)
       and passes.are_cuts_right(song, whole)
-      and parts.split(song, whole) == (result.parts, result.passes)
+      and parts.bars_of_parts(result.parts, result.passes)
+        == parts.bars_of_sections(song.sections, whole)
+      and every part in result.parts { parts.is_called_for(song.sections, whole, part) }
+  }
+
+  claim if succeeds {
+    parts.are_in_order(song.sections, result.parts)
+      and every part in result.parts { parts.has_its_pages(song.sections, part) }
   }
 
   // The notes have every pass that's cut, once and where it falls, and none that's sung.
@@ -142,7 +150,11 @@ spec fn put_back(runs: [List<Pass>], sung: [Pass]) -> List<Pass> {
 }
 
 spec fn bars_in(printed: [Part], sung: [Pass]) -> Int {
-  sung.sum(pass => if pass.part < printed.size { printed[pass.part].bars.count() } else { 0 })
+  sung.sum(pass => if pass.part < printed.size {
+    printed[pass.part].bars.last - printed[pass.part].bars.first + 1
+  } else {
+    0
+  })
 }
 
 spec fn is_warning_right(printed: [Part], jump: Jump) -> Bool {
