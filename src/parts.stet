@@ -31,6 +31,8 @@ pub fn split(song: Score, whole: [SectionPass]) -> (List<Part>, List<Pass>) {
   proved require score.are_pages_in_order(song.sections)
   proved require every section in song.sections { score.are_page_starts_sound(section) }
   proved require every pass in whole { passes.are_runs_sound(song.sections, pass) }
+
+  // Splitting adds no bar, loses none and moves none, and each is still sung or cut as it was.
   claim if succeeds {
     bars_of_parts(result.0, result.1) == bars_of_sections(song.sections, whole)
   }
@@ -43,7 +45,8 @@ pub fn split(song: Score, whole: [SectionPass]) -> (List<Part>, List<Pass>) {
   }
 
   starts = find_starts(song, whole)
-  var all_parts = List<Part>(), firsts: List<Size> = [0]
+  var all_parts = List<Part>()
+  var firsts: List<Size> = [0]  // where each section's parts begin, and then where they all end
   for index in 0..song.sections.size {
     invariant firsts.size == index + 1 and firsts[index] == all_parts.size
     invariant every done in 0..index {
@@ -233,12 +236,9 @@ fn divide(song: Score, index: Size, starts: Set<Count>) -> List<Part> {
   if not starts.is_empty() { check_page_starts(song, index) }
   var pieces = List<Part>(), first = section.bars.first, first_page = section.first_page
   sorted = starts.keys().sorted()
-  prove every at in 1..sorted.size { sorted[at - 1] < sorted[at] }
-  prove every start in starts { sorted.has(start) }
   for done, start in sorted {
     invariant pieces.size == done
     invariant first == if done == 0 { section.bars.first } else { sorted[done - 1] }
-    invariant is_on_page(section, first, first_page)
     invariant if done == 0 {
       first_page == section.first_page
     } else {
@@ -250,9 +250,6 @@ fn divide(song: Score, index: Size, starts: Set<Count>) -> List<Part> {
         and piece.bars.last == sorted[at] - 1
         and piece.bars.first == if at == 0 { section.bars.first } else { sorted[at - 1] }
     }
-
-    invariant every at in 1..done { pieces[at - 1].last_page <= pieces[at].first_page }
-    invariant every piece in pieces { has_its_pages(song.sections, piece) }
 
     bars = Bars { first, last: start - 1 }
     pieces.push(Part { section: index, bars, first_page, last_page: page_of(section, start - 1) })

@@ -113,6 +113,7 @@ spec fn is_in_stretch(
   }
 }
 
+// Whether the cut takes this bar out of the pass at `at`.
 spec fn covers(song: Score, cut: Cut, all: [SectionPass], at: Int, bar: Int) -> Bool {
   if not (0 <= at < all.size) { return false }
   through = cut.through else {
@@ -159,7 +160,6 @@ fn number(trail: [Item], sections: [Section]) -> List<SectionPass> {
 
   var all = List<SectionPass>(), counts = Map<Size, Int>()
   for item in trail {
-    invariant are_numbered(all)
     invariant every section: Size {
       (counts.get(section) else 0) == all.count(pass => pass.section == section)
     }
@@ -218,13 +218,6 @@ fn mark_cut(edit all: List<SectionPass>, cut: Cut, song: Score, counts: [Int]) {
   spec before = all
   covered = covered_by(cut, song, all, counts)
   for done, (index, bars) in covered {
-    invariant all.size == before.size
-    invariant every at, pass in before {
-      all[at].section == pass.section
-        and all[at].number == pass.number
-        and are_runs_sound(song.sections, all[at])
-    }
-
     invariant every at, pass in before {
       every bar: Int {
         holds(all[at].sung, bar) == (holds(pass.sung, bar) and not lists(covered[..done], at, bar))
@@ -244,17 +237,14 @@ fn without(runs: [Bars], cut: Bars) -> List<Bars> {
     holds(result, bar) == (holds(runs, bar) and not (cut.first <= bar <= cut.last))
   }
 
+  // The only new ends are next to the cut, so runs that were apart stay apart.
   claim every run in result {
     (run.first == cut.last + 1 or any each in runs { each.first == run.first })
       and (run.last == cut.first - 1 or any each in runs { each.last == run.last })
   }
 
   var left = List<Bars>()
-  for at, run in runs {
-    invariant every bar: Int {
-      holds(left, bar) == (holds(runs[..at], bar) and not (cut.first <= bar <= cut.last))
-    }
-
+  for run in runs {
     if run.first < cut.first {
       left.push(Bars { ..run, last: min(run.last, cut.first - 1) })
     }

@@ -48,6 +48,8 @@ pub fn plan(song: Score) -> Route {
   }
 
   claim if succeeds { result.sung == result.passes.filter(pass => not pass.is_cut) }
+
+  // Bar by bar, the passes are those of the whole sections, and just the conductor's bars are cut.
   claim if succeeds {
     passes.list(song) returns whole
       and passes.are_numbered(whole)
