@@ -72,6 +72,7 @@ test "files that can't be read or written" with scenarios {
 
 const harbour_lights: [u8] = embed "../examples/harbour-lights.txt"
 const hymn: [u8] = embed "../examples/hymn.txt"
+const morning_song: [u8] = embed "../examples/morning-song.txt"
 
 test "the examples" with scenarios {
   with_tool(() => {
@@ -415,7 +416,8 @@ type Slips = List<Slip> where it.size <= 3
 
 test "a list with slips in it is drawn or refused, and never crashes" (slips: Slips) {
   // The stated total is left out, since it would refuse most slips before they're drawn.
-  var lines = harbour_lights.split('\n')
+  example = if each(false, true) { morning_song } else { harbour_lights }
+  var lines = example.split('\n')
     .filter(line => not line.is_empty() and not line.starts_with("total"))
     .map(line => concat([line, "\n"]))
   for slip in slips {

@@ -33,6 +33,14 @@ test "only a section that's split needs its page starts, and it needs them all" 
       + `so add "page 2 starts at bar N" under it, with the bar for N`
 }
 
+test "a section can be split at the largest bar and page" {
+  last = Int.max_value()
+  expect shown(
+    "section: A, bars 1-{last}, pages {last - 1}-{last}; page {last} starts at bar {last}; cut: bar {last}"
+  ) == "b. 1–{last - 1} p. {last - 1}, b. {last} p. {last}"
+  expect shown("section: A, bars 1-8, pages 1-{last}; cut: bar 8").contains("page 2 starts at bar")
+}
+
 test "ordinals" {
   expect [1, 2, 3, 4, 11, 12, 21, 113]
       .map(n => Pass { section: 0, part: 0, number: n }.ordinal())

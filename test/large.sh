@@ -29,3 +29,17 @@ echo 'cut: V1, pass 2, through V500' >> wide.txt
 timeout 60 "$PROGRAM" wide.txt -o wide.svg
 grep -qF 'Total: 501 bars' wide.svg
 test "$(timeout 60 "$PROGRAM" wide.txt --text | grep '^Leave out: ' | tr , '\n' | wc -l)" = 125249
+
+# The work doesn't grow with a section's bars, or this one would never be done.
+printf 'section: Drone, bars 1-1000000000000000, page 1\n:|\ncut: bars 2-999999999999999, pass 2\n' > drone.txt
+timeout 60 "$PROGRAM" drone.txt -o drone.svg
+grep -qF 'Total: 1,000,000,000,000,002 bars' drone.svg
+timeout 60 "$PROGRAM" drone.txt --text | grep -qF 'after bar 1 go to bar 1000000000000000, page 1'
+
+# A million bars, with 2,000 page starts and a cut of ten bars before each, the second time round.
+awk 'BEGIN { print "section: Long, bars 1-1000000, pages 1-2001\n:|"; for (n = 1; n <= 2000; n++) {
+  print "page " n + 1 " starts at bar " n * 500 "\ncut: bars " n * 500 - 10 "-" n * 500 - 1 ", pass 2"
+} }' > long.txt
+timeout 60 "$PROGRAM" long.txt -o long.svg
+grep -qF 'Total: 1,980,000 bars' long.svg
+grep -qF 'after bar 999989 go to bar 1000000, page 2001' long.svg
