@@ -45,6 +45,8 @@ Write one thing on each line, in the order that it's printed in the score:
 | Line | Meaning |
 |-|-|
 | `section: Verse, 8 bars, page 2` | Each needs its own name, with no comma. Start a new one wherever there's a mark. |
+| `section: Verse, bars 5-20, pages 2-3` | Gives its bar numbers in place of its count. One bar is `bar 5`. See [Bar numbers](#bar-numbers). |
+| `page 3 starts at bar 13` | Where a page begins in the section above, in a numbered list. |
 | `cue 2: words` | The cue for the second pass of the section above. `cue: words` is for every other pass. |
 | `\|:` and `:\|`, or `:\| 3 times` | A repeat. One from the top of the song needs no `\|:`. |
 | `ending 1`, `ending 1, 3`, `ending 1.3.`, `ending 1-3` | Goes before the ending's sections. Each but the last closes with `:\|`, `D.C.` or `D.S.` |
@@ -54,6 +56,8 @@ Write one thing on each line, in the order that it's printed in the score:
 | `Segno 2`, `To Coda 2`, `Coda 2`, `D.S. 2 al Coda 2` | For a score with more than one sign or coda. |
 | `cut: Bridge`, `cut: Verse, pass 2` | Cuts every pass of a section, or one. Cuts can go anywhere in the list. |
 | `cut: Verse, pass 2, through Chorus` | Cuts that stretch of the sung order, with both ends. The end may have a `pass` too. |
+| `cut: bars 33-40`, `cut: bar 33, pass 2` | In a numbered list, cuts those bars every time they come, or in one pass. |
+| `cut: bar 33, pass 2, through bar 40` | Either end of a stretch may be one bar. A section's name means its first bar at the start, and its last at the end. |
 | `total: 74 bars` | Optional. The list is refused if the sung order comes to anything else. |
 | `# a note` | Ignored. |
 
@@ -73,17 +77,71 @@ These rules limit a list too:
   closes with `D.S.` and a later one with `:|`.
 - A `total` can be left out. If it's given, it has to be the bars that are sung, after the cuts.
 
+## Bar numbers
+
+If the first section gives its bar numbers, from any number above 0, the list is numbered. A section
+with only a count runs on from the one before. This is examples/morning-song.txt:
+
+    title: Morning Song
+    section: Intro, bars 1-4, page 1
+    |:
+    section: Verse, bars 5-20, pages 1-2
+      page 2 starts at bar 13
+      cue 1: The sun is up
+      cue 2: The larks are high
+    section: Chorus, 12 bars, page 3
+    :|
+    section: Solo, 8 bars, page 3
+    section: Close, 4 bars, page 4
+    cut: bars 13-16, pass 2
+    cut: Solo
+
+Each card, row and note then has its bars, and each jump says where it leaves and lands:
+
+    Morning Song
+        Intro   1st   4 bars  b. 1–4    p. 1
+        Verse   1st   8 bars  b. 5–12   p. 1  The sun is up
+        Verse   1st   4 bars  b. 13–16  p. 2
+        Verse   1st   4 bars  b. 17–20  p. 2
+        Chorus  1st  12 bars  b. 21–32  p. 3
+    (1) Repeat - after bar 32 go to bar 5 - TURN BACK to page 1
+        Verse   2nd   8 bars  b. 5–12   p. 1  The larks are high
+    (2) Cut - after bar 12 go to bar 17, page 2
+    Leave out: Verse b. 13–16 (2nd)
+        Verse   2nd   4 bars  b. 17–20  p. 2
+        Chorus  2nd  12 bars  b. 21–32  p. 3
+    (3) Cut - after bar 32 go to bar 41, page 4
+    Leave out: Solo b. 33–40
+        Close   1st   4 bars  b. 41–44  p. 4
+    60 bars, 3 jumps, 1 backward page turn
+
+- Each section starts just after the one before. Bar numbers can't restart, or be shared between
+  endings, so a second ending can't have the first one's numbers.
+- A section is split into parts wherever, in any of its passes, a sung bar is next to a cut bar. Each
+  part has its own card and row.
+- Pages are never guessed. A section that has to be split needs a `page 2 starts at bar 13` for each
+  of its pages after the first, or the list is refused.
+- A bar's pass is its section's. A cut is refused if any of its bars or passes doesn't exist.
+- A section that's called "Bars 1-8" is still what `cut: Bars 1-8` means.
+- A list that isn't numbered can't give bar numbers, page starts or cuts by bar.
+
 ## What's proved, and what's only tested
 
 The main proofs start from the list as it has been read, and stop at the route: the sung order, the jumps,
-what's left out and the total. For every list that isn't refused, it's proved that:
+what's left out and the total. A section that isn't split counts as one part. For every list that
+isn't refused, it's proved that:
 - Reading on from the start and taking the route's jumps in number order gives exactly the sung order.
-- The sung order is the sections that following the marks comes to, less the passes that the cuts
-  name and no others. That covers whole sections, single passes, stretches and cuts that overlap.
-  Passes are numbered before any is cut.
+- Bar by bar, the sung order is the sections that following the marks comes to, less the bars that
+  the cuts name and no others. That covers whole sections, ranges of bars, single passes, stretches
+  and cuts that overlap. Passes are numbered before any is cut.
+- A section is split only where some pass has a sung bar next to a cut one. Reading on from one part
+  to the next skips no bar.
+- Each part's first and last pages are the ones that the list gives for its first and last bars.
+- Each jump leaves from the part that has just been sung, and lands on the one that's sung next. The
+  words that give its bars and its page are only tested.
 - The runs that the notes are written from hold every pass that's cut, once and where it falls, and
   none that's sung. The notes' words, and where they're printed, are only tested.
-- The total is the sum of the sung sections' bars.
+- The total is the sum of the sung parts' bars.
 - Wherever the sung order goes back to an earlier page, there's a jump with a warning of that page.
   No other jump has one.
 - In following the marks, before any cut, each To Coda or Fine that's obeyed comes after the return
@@ -107,7 +165,8 @@ these checks:
 - The total equals the list's own, if it has one.
 
 Only tested: reading the list, that a sound list is accepted, where each mark jumps to, that a Fine
-stops the song, the reason that's given for each jump, which mark a refusal names, that the list is
+stops the song, the reason that's given for each jump, which part has a section's marks and cues,
+which line a refusal names, that a cut of bars or passes that don't exist is refused, that the list is
 never overwritten, and all that's drawn or printed.
 - Songs are made up from their musical form, with endings, returns, cuts and cues. The tests follow
   the arrows in the finished SVG, read the cards, the directions and `--text`, and compare each with
@@ -117,6 +176,8 @@ never overwritten, and all that's drawn or printed.
   model finds at fault. The model follows NOTES.md, so it would share a mistake in those rules.
 - Tangled lists are also cut at random, and four lists with a coda are cut in every way, to check the
   jumps' names and the notes in `--text`.
+- Made-up songs and tangled lists are also numbered, and cut by bar. They're compared with a slow
+  model that cuts and splits them one bar at a time (src/numbered.tests).
 - In the finished SVG, no arrow runs through a card, along another arrow, or over a number or a
   warning. Arrows may cross.
 
