@@ -1,7 +1,9 @@
 # Notes
 
 ## Open questions about the spec
-None.
+- Should the notes of a folded run be folded too? A section that's cut from every pass of a vamp has
+  a note for each pass, under the one folded leg. They're kept apart, since each run of cut passes has
+  its own note.
 
 ## Rules that must always hold
 1. If I follow the numbered arrows, I sing exactly the sung order.
@@ -17,6 +19,8 @@ None.
 10. In a numbered list, every jump gives the bar I leave, the bar I sing next and the page it's on.
     No page is guessed.
 11. A list without bar numbers shows none, and none of its sections is split.
+12. Folding alike legs changes no card, no arrow, no jump's number and no count. A folded leg names
+    just the passes that I sing in it.
 
 ## Other rules
 - A cut removes passes from the order that the printed marks give, and the marks stay in force. So
@@ -32,6 +36,12 @@ None.
 - In `--text`, a note is an unindented line where the run falls, after any jump's line. In the
   directions, it's under the leg that holds the next pass sung, or else the last leg, and after that
   leg's page warning.
+- Each run of two or more alike legs is printed as one, in `--text` and in the directions. Legs are
+  alike if their jumps have the same name, leave and land at the same places, and they sing the same
+  parts with the same cues. Cues are compared by their words. The leg from the start is never folded.
+- Cuts don't keep alike legs apart. A folded leg's passes skip any that's cut, as in "2nd–4th, 6th",
+  and it has the notes of all its legs. In `--text`, each comes before the row with the next pass sung.
+- The directions' column of badges widens if a folded leg's badge needs more room than START's.
 - Passes are numbered before cuts: verse 3 is still the 3rd when verse 2 is cut.
 - A cut's stretch has to name its first pass if that section has several. A section's name means its
   first bar at the start, and its last bar at the end. The end, with no pass, is the next time that
