@@ -7,16 +7,21 @@ import ./tangles
 
 fn check_listing(song: songs.Song) {
   var expected = List<Text>()
-  for number, leg in song.legs() {
+  for run in song.runs() {
+    leg = run.legs[0]
     turn = if leg.back_to_page is some(page) { " - TURN BACK to page {page}" } else { "" }
     signpost = if leg.signpost is some(words) { " - {words}" } else { "" }
-    if number > 0 { expected.push("({number}) {leg.reason}{signpost}{turn}") }
-    for pass in leg.passes {
-      if song.note_before(pass) is some(note) { expected.push(note) }
+    if run.number > 0 {
+      expected.push("({run.numbers()}) {leg.reason}{signpost}{turn}")
+    }
+
+    for row, pass in leg.passes {
+      passes = run.passes(row)
+      expected += passes.filter_map(each => song.note_before(each))
       section = song.sections[pass.section]
       cue = if pass.cue is some(words) { " {words}" } else { "" }
       bars = section.bars.with_noun("bar") + section.numbers()
-      expected.push("{section.name} {pass.ordinal()} {bars} {section.pages()}{cue}")
+      expected.push("{section.name} {songs.ordinals(passes)} {bars} {section.pages()}{cue}")
     }
   }
 

@@ -360,8 +360,10 @@ pub fn Pass.label(self, names: [Text]) -> Text {
   if @is_only { names[@part] } else { "{names[@part]} ({@ordinal()})" }
 }
 
+pub fn Pass.ordinal(self) -> Text { ordinal(@number) }
+
 // Returns "1st", "2nd" and so on.
-pub fn Pass.ordinal(self) -> Text { "{@number}{suffix(@number / 10 % 10, @number % 10)}" }
+pub fn ordinal(number: Int) -> Text { "{number}{suffix(number / 10 % 10, number % 10)}" }
 
 table suffix(tens: Int, units: Int) -> Str {
   1 | _ => "th"

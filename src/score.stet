@@ -104,7 +104,9 @@ pub fn numbered(sign: Str, number: Count) -> Text {
 }
 
 // Writes 1, 2, 3 and 5 as "1–3, 5".
-pub fn number_ranges(numbers: [Int]) -> Text {
+pub fn number_ranges(numbers: [Int]) -> Text { spell_ranges(numbers, number => "{number}") }
+
+pub fn spell_ranges(numbers: [Int], spell: fn(Int) -> Text) -> Text {
   var ranges = List<(Int, Int)>()
   for number in numbers {
     if ranges.last() is some((_, last)) and number - 1 == last {
@@ -114,7 +116,13 @@ pub fn number_ranges(numbers: [Int]) -> Text {
     }
   }
 
-  ranges.map(((first, last)) => if first == last { "{first}" } else { "{first}–{last}" }).join(", ")
+  ranges
+    .map(((first, last)) => if first == last {
+      spell(first)
+    } else {
+      "{spell(first)}–{spell(last)}"
+    })
+    .join(", ")
 }
 
 expect number_ranges([1, 2, 3, 5]) == "1–3, 5"

@@ -135,6 +135,47 @@ fn Song.jump(self, from: Size, to: Size) -> Leg {
   }
 }
 
+// Alike legs that follow each other, and the number of the first one's jump.
+pub data Run { number: Int, legs: List<Leg> }
+
+pub fn Song.runs(self) -> List<Run> {
+  var runs = List<Run>(), last_look: Text? = none
+  for number, leg in @legs() {
+    look = if number == 0 {
+      "the start"
+    } else {
+      left = runs[runs.size - 1].legs.last()?.passes.last()?.section else panic("a leg has a pass")
+      "{leg.reason} from {left} to {leg.passes.map(pass => (pass.section, pass.cue else ""))}"
+    }
+
+    if look != last_look { runs.push(Run { number, legs: [] }) }
+    runs[runs.size - 1].legs.push(leg)
+    last_look = look
+  }
+
+  runs
+}
+
+pub fn Run.numbers(self) -> Text {
+  if @legs.size == 1 { "{@number}" } else { "{@number}–{@number + @legs.size - 1}" }
+}
+
+// What each of its legs sings at this row.
+pub fn Run.passes(self, row: Size) -> List<Pass> { @legs.map(leg => leg.passes[row]) }
+
+// As in "2nd–4th, 6th".
+pub fn ordinals(passes: [Pass]) -> Text {
+  var words = ""
+  for pass in passes {
+    follows = passes.any(each => each.number == pass.number - 1)
+    leads = passes.any(each => each.number == pass.number + 1)
+    if not follows { words.add(", {pass.ordinal()}") }
+    if follows and not leads { words.add("–{pass.ordinal()}") }
+  }
+
+  words.trim_prefix(", ")
+}
+
 // Whether a To Coda leads to this pass, and the return before that is cut out.
 fn Song.has_lost_its_return(self, at: Size) -> Bool {
   if not (@passes[at].via else "").starts_with("To Coda") { return false }
