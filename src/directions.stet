@@ -1,6 +1,7 @@
-// Spells the route out under the map: a line for each leg, with its bars and its notes, and then
-// how to read it.
+// Spells the route out under the map: a line for each leg or run of alike legs, with its bars and
+// its notes, and then how to read it.
 import ./glyphs
+import ./legs { Run }
 import ./lettering { Block, Style }
 import ./notes
 import ./route { Jump, Route }
@@ -10,7 +11,8 @@ const gap = 10
 
 pub fn write(song: Score, way: Route, left: Int, right: Int) -> Block {
   var page = Block {}
-  badge_width = glyphs.badge_width("START")
+  runs = legs.fold(song, way)
+  badge_width = badge_column_width(runs)
   indent = left + badge_width + gap
   words_right = right - Style.strong.width(way.bars.with_noun("bar")) - gap
   names = song.sections.map(section => lettering.contain_direction(section.name))
@@ -20,40 +22,48 @@ pub fn write(song: Score, way: Route, left: Int, right: Int) -> Block {
     if part.bars == song.sections[part.section].bars { name } else { part.full_name(song, name) }
   })
 
-  var step = 0
-  for number in 0..=way.jumps.size {
-    leg = way.leg(number)
-    labels = leg.map(pass => pass.label(leg_names)).join(" › ")
-    bars = leg.sum(pass => way.parts[pass.part].bars.count())
+  for run in runs {
+    labels = run.labels(way, leg_names).join(" › ")
+    (start, end) = (way.leg_start(run.first), way.leg_end(run.last))
+    bars = way.sung[start..end].sum(pass => way.parts[pass.part].bars.count())
 
     rule(edit page, left, right)
     y = page.next_line(:body)
     page.shapes.push(Style.body.draw(bars.with_noun("bar"), right, y, :end))
-    if number == 0 {
+    if run.first == 0 {
       page.shapes.push(glyphs.badge("START", left + badge_width / 2, y, glyphs.green))
       page.write(labels, :body, indent, words_right)
     } else {
-      jump = way.jumps[number - 1]
-      page.shapes.push(glyphs.badge("{number}", left + badge_width / 2, y, glyphs.jump_color(jump)))
+      jump = way.jumps[run.first - 1]
+      color = glyphs.jump_color(jump)
+      page.shapes.push(glyphs.badge(run.numbers(), left + badge_width / 2, y, color))
       signpost: Text? = if song.is_numbered { way.signpost(jump) } else { none }
       write_jump(edit page, jump, labels, signpost, indent, words_right)
     }
 
     // The last leg also has the note for what's cut after it.
-    end = step + leg.size + if number == way.jumps.size { 1 } else { 0 }
-    for each in step..end {
-      if notes.before(each, way, full_names) is some(note) {
+    notes_end = if run.last == way.jumps.size { end + 1 } else { end }
+    for step in start..notes_end {
+      if notes.before(step, way, full_names) is some(note) {
         page.write(note, :body, indent, words_right)
       }
     }
-
-    step = end
   }
 
   rule(edit page, left, right)
   page.write("Total: {way.bars.with_noun("bar")}", :strong, left, right, :end)
   if not way.jumps.is_empty() { page.write(key(way), :note, left, right) }
   Block { height: page.height, shapes: ["<g class='directions'>\n{page.shapes}</g>\n"] }
+}
+
+// Two numbers, as in "100–998", can need more room than START does.
+fn badge_column_width(runs: [Run]) -> Int {
+  var width = glyphs.badge_width("START")
+  for run in runs {
+    if run.first < run.last { width = max(width, glyphs.badge_width(run.numbers())) }
+  }
+
+  width
 }
 
 fn write_jump(edit page: Block, jump: Jump, labels: Str, signpost: Text?, left: Int, right: Int) {

@@ -46,3 +46,10 @@ pub fn Run.passes(self, way: Route, row: Size) -> Text {
   numbers = List.filled_by(@last - @first + 1, offset => way.leg(@first + offset)[row].number)
   score.spell_ranges(numbers, number => parts.ordinal(number))
 }
+
+// What it sings, as in "Vamp (2nd–7th)". `names` has each part's name.
+pub fn Run.labels(self, way: Route, names: [Text]) -> List<Text> {
+  leg = way.leg(@first)
+  if @first == @last { return leg.map(pass => pass.label(names)) }
+  List.filled_by(leg.size, row => "{names[leg[row].part]} ({@passes(way, row)})")
+}

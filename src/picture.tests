@@ -89,6 +89,28 @@ test "in a numbered list, the directions give each jump's bars and page, and eac
   ]
 }
 
+fn direction_texts(directions: Str) -> Text {
+  svg = drawn(shorthand.list(directions))
+  see(svg).directions.words().join("|").cut_text("|Total").0
+}
+
+test "the directions say a vamp once, with the bars of all its legs" {
+  expect direction_texts("|:; section: Vamp, 2 bars, page 3; :| 8 times; D")
+    == "START|Vamp (1st)|2 bars|1–6|Repeat: Vamp (2nd–7th)|12 bars|7|Repeat: Vamp (8th) › D|6 bars"
+  expect direction_texts("section: A, bars 1-4, page 1; B; :| 12 times")
+    == "START|A (1st) › B (1st)|6 bars|1–11|Repeat: A (2nd–12th) › B (2nd–12th)|66 bars"
+      + "|after bar 6 go to bar 1|Turn back to page 1"
+}
+
+test "a wide badge stays clear of the edge and of its leg's words" {
+  seen = see(drawn(shorthand.list("A; :| 999 times; D.C. with repeats")))
+  badges = seen.directions.all("rect").map(badge => badge.area())
+  expect seen.directions.of_class("badge").map(badge => badge.words)
+    == ["START", "1–998", "999", "1000–1997"]
+  expect badges.all(badge => badge.left >= seen.cards[0].frame().left)
+  expect seen.directions.of_class("body").all(text => text.position().x >= badges[3].right + 10)
+}
+
 test "the directions say which mark to ignore" {
   svg = drawn(shorthand.list("A; Segno; B; To Coda; C; D.S. al Coda; Coda; D; cut: B, pass 2"))
   expect texts(svg).has("Ignore D.S. al Coda after C. Leave out: B (2nd)")
@@ -246,23 +268,19 @@ test "each card has its marks, and each of its passes with the cue and the jump 
   }
 }
 
-test "the directions give each leg's sections, bars, warning and notes, and then the total" (
-  sketch: songs.Sketch,
-  numbering: numbered.Numbering,
-  columns: Columns,
-) {
-  song = numbered.either_way(sketch, numbering)
+fn check_directions(song: songs.Song, columns: Count) {
   var expected_words = List<Text>(), expected_bars = List<Text>()
-  for number, leg in song.legs() {
-    label = if number == 0 { "START" } else { "{number}" }
-    names = leg.passes.map(pass => song.label(pass, is_in_leg: true))
-    expected_bars.push("{label}: {song.bars(leg.passes).with_noun("bar")}")
+  for run in song.runs() {
+    (leg, sung) = (run.legs[0], run.legs.flat_map(each => each.passes))
+    label = if run.number == 0 { "START" } else { run.numbers() }
+    names = List.filled_by(leg.passes.size, row => song.label(run.passes(row), is_in_leg: true))
+    expected_bars.push("{label}: {song.bars(sung).with_noun("bar")}")
     link = if leg.reason.lower_ascii().ends_with("cut") { " to" } else { ":" }
-    expected_words.push(if number == 0 { label } else { "{label} {leg.reason}{link}" })
+    expected_words.push(if run.number == 0 { label } else { "{label} {leg.reason}{link}" })
     expected_words.push(names.join(" › "))
     if leg.signpost is some(words) { expected_words.push(words) }
     if leg.back_to_page is some(page) { expected_words.push("Turn back to page {page}") }
-    expected_words += leg.passes.filter_map(pass => song.note_before(pass))
+    expected_words += sung.filter_map(pass => song.note_before(pass))
   }
 
   if song.note_before(none) is some(note) { expected_words.push(note) }
@@ -284,6 +302,14 @@ test "the directions give each leg's sections, bars, warning and notes, and then
 
   expect words.join(" ") == expected_words.join(" ")
   expect bars == expected_bars
+}
+
+test "the directions give each leg's sections, bars, warning and notes, and then the total" (
+  sketch: songs.Sketch,
+  numbering: numbered.Numbering,
+  columns: Columns,
+) {
+  check_directions(numbered.either_way(sketch, numbering), columns)
 }
 
 // Two letters each of Hebrew, Arabic, Syriac, Thaana and Adlam, the joined forms of the first two,

@@ -186,10 +186,10 @@ fn Song.has_lost_its_return(self, at: Size) -> Bool {
     and next.section > last.section
 }
 
-pub fn Song.label(self, pass: Pass, is_in_leg: Bool = false) -> Text {
-  section = @sections[pass.section]
+pub fn Song.label(self, passes: [Pass], is_in_leg: Bool = false) -> Text {
+  section = @sections[passes[0].section]
   name = section.name + if is_in_leg and not section.is_part { "" } else { section.numbers() }
-  if pass.is_only { name } else { "{name} ({pass.ordinal()})" }
+  if passes[0].is_only { name } else { "{name} ({ordinals(passes)})" }
 }
 
 // The note for the cut passes just before this one, or with none, for those that end the song.
@@ -203,12 +203,12 @@ pub fn Song.note_before(self, next: Pass?) -> Text? {
   last = @passes[..end].find_last_where(pass => not pass.is_cut)
   run = if last is some(at) { @passes[at + 1..end] } else { @passes[..end] }
   if run.is_empty() { return none }
-  note = "Leave out: {run.map(pass => @label(pass)).join(", ")}"
+  note = "Leave out: {run.map(pass => @label([pass])).join(", ")}"
   at = last else return note
   from = @passes[at]
-  to = next else return "Stop after {@label(from)}. {note}"
+  to = next else return "Stop after {@label([from])}. {note}"
   if to.section != from.section + 1 or run[0].section == to.section { return note }
-  "Ignore {run[0].via else panic("a jump has a mark")} after {@label(from)}. {note}"
+  "Ignore {run[0].via else panic("a jump has a mark")} after {@label([from])}. {note}"
 }
 
 pub fn Song.bars(self, sung: [Pass]) -> Int { sung.sum(pass => @sections[pass.section].bars) }
