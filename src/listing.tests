@@ -4,6 +4,7 @@ import ./reader
 import ./shorthand
 import ./songs
 import ./tangles
+import ./vamps
 
 fn check_listing(song: songs.Song) {
   var expected = List<Text>()
@@ -133,6 +134,26 @@ test "and so is each stretch of bars around a coda, with a page turn in each sec
       }))
     }
   }
+}
+
+test "a vamp's alike legs are folded, with just the passes that are sung and all of the notes" {
+  set_time_limit(120s)
+  var folded = 0, with_gaps = 0
+  for seed in 0..2_000 {
+    song = vamps.make(seed)
+    check_listing(song)
+    runs = song.runs().filter(run => run.legs.size > 1)
+    folded += runs.size
+    with_gaps += runs.count(run => songs.ordinals(run.passes(0)).contains(","))
+  }
+
+  expect folded > 1_000 and with_gaps > 100
+}
+
+test "and so is each choice of cuts in a vamp" {
+  set_time_limit(120s)
+  song = uncut_song(shorthand.list(each("A; |:; B; :| 9 times; C", "A; B; :| 6 times")))
+  for bits in 0..(1 << song.passes.size) { check_listing(song.with_cuts(u32(bits))) }
 }
 
 test "a note can't send control characters to the terminal" {

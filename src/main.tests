@@ -474,6 +474,24 @@ test "a different cue or jump ends a run of alike legs" with scenarios {
   })
 }
 
+test "a folded leg names no pass that's cut, and keeps every note" with scenarios {
+  with_tool(() => {
+    list = "A; :| 7 times; cut: A, pass 2; cut: A, pass 4; cut: A, pass 6"
+    expect listed(list) == """
+          A            1st  1 bar  p. 1
+      (1–3) Repeat, then cut
+      Leave out: A (2nd)
+      Leave out: A (4th)
+      Leave out: A (6th)
+          A  3rd, 5th, 7th  1 bar  p. 1
+      4 bars, 3 jumps, 0 backward page turns
+
+      """
+    expect run_command("", input: shorthand.list(list)).stdout
+      .contains(">Repeat, then cut to A (3rd, 5th, 7th)<")
+  })
+}
+
 fn refused_with(directions: Str) -> Text {
   ran = run_command("--text", input: shorthand.list(directions))
   expect ran.exit_code == 1 and ran.stdout == ""

@@ -3,6 +3,7 @@ import ./reader
 import ./sheet { Point, Sheet, number, see }
 import ./shorthand
 import ./songs
+import ./vamps
 
 fn drawn(list: Str, max_columns: Count = 4) -> Text {
   song = reader.read(list)
@@ -310,6 +311,11 @@ test "the directions give each leg's sections, bars, warning and notes, and then
   columns: Columns,
 ) {
   check_directions(numbered.either_way(sketch, numbering), columns)
+}
+
+test "the directions fold a vamp's alike legs, with or without cuts" {
+  set_time_limit(120s)
+  for seed in 0..300 { check_directions(vamps.make(seed), 4) }
 }
 
 // Two letters each of Hebrew, Arabic, Syriac, Thaana and Adlam, the joined forms of the first two,

@@ -18,6 +18,13 @@ test "$(grep -c 'Leave out: ' movements.svg)" = 2000
 printf 'section: Chant, 1 bar, page 1\n:| 999 times\nD.C. with repeats\n' > chant.txt
 timeout 60 "$PROGRAM" chant.txt -o chant.svg
 grep -qF '1,998 bars, 1,997 jumps' chant.svg
+grep -qF 'Repeat: Chant (1001st–1998th)' chant.svg
+
+# The same repeat of 200 sections, which is listed just twice.
+awk 'BEGIN { for (n = 1; n <= 200; n++) print "section: V" n ", 1 bar, page 1"; print ":| 999 times" }' > vamp.txt
+timeout 60 "$PROGRAM" vamp.txt --text > vamp.out
+test "$(grep -c ' 2nd–999th ' vamp.out)" = 200
+test "$(wc -l < vamp.out)" -eq 402
 
 # Every section goes back to the top, which makes a very wide map with very long lines under it.
 awk 'BEGIN { for (n = 1; n <= 500; n++) print "section: V" n ", 1 bar, page " n "\nD.C." }' > wide.txt
