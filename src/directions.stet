@@ -10,6 +10,8 @@ import ./score { Score }
 const gap = 10
 
 pub fn write(song: Score, way: Route, left: Int, right: Int) -> Block {
+  proved require legs.are_in_order(way)
+
   var page = Block {}
   runs = legs.fold(song, way)
   badge_width = badge_column_width(runs)

@@ -7,6 +7,8 @@ import ./route { Route }
 import ./score { Score }
 
 pub fn write(song: Score, way: Route) -> Text {
+  proved require legs.are_in_order(way)
+
   names = song.sections.map(section => safe(section.name))
   full_names = way.parts.map(part => part.full_name(song, names[part.section]))
   runs = legs.fold(song, way)

@@ -5,6 +5,7 @@ import ./cards { Card }
 import ./directions
 import ./glyphs
 import ./layout { Grid, Layout, column_gap }
+import ./legs
 import ./lettering { Block }
 import ./paper
 import ./route { Route }
@@ -17,6 +18,8 @@ const roomy_row_width = 720  // what the cards in a row may spread out to, to ke
 pub data Picture { svg: Text, is_hard_to_read: Bool }
 
 pub fn draw(song: Score, way: Route, max_columns: Count) -> Picture {
+  proved require legs.are_in_order(way)
+
   map = draw_map(cards.deal(song, way), arrows.gather(way.jumps), max_columns)
   width = max(map.width, map.left + min_width)
 
