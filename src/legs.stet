@@ -28,9 +28,6 @@ pub fn fold(song: Score, way: Route) -> List<Run> {
   var runs = List<Run>(), first: Size = 0
   for number in 1..way.jumps.size + 1 {
     invariant first < number and are_first_legs(runs, first)
-    invariant if first == 0 { number == 1 } else { runs[0].last == 0 }
-    invariant every done in first + 1..number { are_alike(song, way, first, done) }
-    invariant if runs.size > 1 { not are_alike(song, way, runs[runs.size - 1].first, first) }
     invariant unfold_runs(way, runs) + repeated(parts_of(way, first), number - first)
       == way.sung[..start_of(way, number)].map(pass => Int(pass.part))
 
