@@ -27,6 +27,33 @@ passes has a note, in the directions and in `--text`:
     Ignore D.S. al Coda after Bridge. Leave out: Verse (2nd)
     Stop after Verse (2nd). Leave out: Amen
 
+## Vamps
+
+A leg is a jump, with what's sung from there to the next jump or the end. Legs are alike if they have
+the same jump, and sing the same sections or parts with the same cues. A run of alike legs is printed
+once. This list:
+
+    |:
+    section: Vamp, 2 bars, page 3
+    :| 8 times
+    section: Amen, 4 bars, page 3
+
+gives this with `--text`, where a row's bars are for one time through:
+
+        Vamp      1st  2 bars  p. 3
+    (1–6) Repeat
+        Vamp  2nd–7th  2 bars  p. 3
+    (7) Repeat
+        Vamp      8th  2 bars  p. 3
+        Amen      1st  4 bars  p. 3
+    20 bars, 7 jumps, 0 backward page turns
+
+The last time round reads on into the Amen, so it keeps its own leg. The directions have a badge
+`1–6` and "Repeat: Vamp (2nd–7th)", with the 12 bars of those legs together. The cards, the arrows
+and the counts still have every pass and every jump.
+
+A folded leg names just the passes that are sung, as in "3rd, 5th, 7th", and keeps each cut's note.
+
 ## The list
 
 Write one thing on each line, in the order that it's printed in the score:
@@ -149,6 +176,11 @@ isn't refused, it's proved that:
 - With the cuts made too, a jump obeys a To Coda only if the latest return "al Coda" is its own, and
   the sung order goes back where that return falls. That it's called "Cut" otherwise is only tested.
 
+It's proved that folding puts each leg in just one run, with the leg from the start alone, and that
+singing a run's first leg once for each of its numbers gives exactly the sung order of parts. A run
+holds only legs that the program finds alike, and never stops short of one. Comparing their jumps and
+cues is only tested, and so are the passes, bars and notes that are printed for a run.
+
 It's also proved that following the marks never goes on forever, whatever the list says, and that
 two stretches of a gap that overlap are never given the same lane. Working out which stretch each
 arrow needs, and drawing it in its lane, are only tested.
@@ -178,6 +210,8 @@ never overwritten, and all that's drawn or printed.
   jumps' names and the notes in `--text`.
 - Made-up songs and tangled lists are also numbered, and cut by bar. They're compared with a slow
   model that cuts and splits them one bar at a time (src/numbered.tests).
+- Made-up vamps, with cues and cuts, are compared with a model's folded legs, in `--text` and in the
+  directions (src/vamps.tests).
 - In the finished SVG, no arrow runs through a card, along another arrow, or over a number or a
   warning. Arrows may cross.
 
