@@ -154,52 +154,51 @@ Each card, row and note then has its bars, and each jump says where it leaves an
 
 ## What's proved, and what's only tested
 
-The main proofs start from the list as it has been read, and stop at the route: the sung order, the jumps,
-what's left out and the total. A section that isn't split counts as one part. For every list that
-isn't refused, it's proved that:
-- Reading on from the start and taking the route's jumps in number order gives exactly the sung order.
-- Bar by bar, the sung order is the sections that following the marks comes to, less the bars that
-  the cuts name and no others. That covers whole sections, ranges of bars, single passes, stretches
-  and cuts that overlap. Passes are numbered before any is cut.
+The proofs are about the route that the program works out: the sung order, the jumps, what's left out
+and the total. Three jobs that they rely on are only tested:
+- Reading the list.
+- Following the marks correctly: where each one leads, how often a repeat goes round, which ending is
+  taken, when a return is due, and that a Fine stops the song.
+- Drawing and printing the route, with all of its words and numbers.
+
+For every list that isn't refused, these rules are proved. A section that isn't split is one part.
+- If you read on from the first part sung to the last, taking the jumps in number order, you sing
+  exactly the sung order. Each jump leaves the part just sung, and lands on the one sung next.
+- You sing no bar that a cut names, and lose no other. That holds for every kind of cut, and for cuts
+  that overlap. Passes are numbered before any is cut.
+- The total is the number of bars that you sing.
+- Every backward page turn has a jump that warns of the right page. No other jump has a warning.
+- The notes have every pass that's cut, once and where it falls, and none that's sung.
 - A section is split only where some pass has a sung bar next to a cut one. Reading on from one part
   to the next skips no bar.
-- Each part's first and last pages are the ones that the list gives for its first and last bars.
-- Each jump leaves from the part that has just been sung, and lands on the one that's sung next. The
-  words that give its bars and its page are only tested.
-- The runs that the notes are written from hold every pass that's cut, once and where it falls, and
-  none that's sung. The notes' words, and where they're printed, are only tested.
-- The total is the sum of the sung parts' bars.
-- Wherever the sung order goes back to an earlier page, there's a jump with a warning of that page.
-  No other jump has one.
-- In following the marks, before any cut, each To Coda or Fine that's obeyed comes after the return
-  that activates it, and each return "al Coda" or "al Fine" is followed by its To Coda or Fine.
-- With the cuts made too, a jump obeys a To Coda only if the latest return "al Coda" is its own, and
-  the sung order goes back where that return falls. That it's called "Cut" otherwise is only tested.
+- Each part starts and ends on the pages that the list gives for those bars.
+- Before cuts, a To Coda or a Fine is obeyed only after the return that activates it.
+- With cuts too, a jump obeys a To Coda only if its return was the latest "al Coda", and you went back
+  at that point. Any backward jump counts, even a cut across the return. Finding which pass each of
+  those marks follows is only tested.
+- Folding loses nothing: singing each folded leg once for each of its numbers gives the same parts in
+  the same order. Legs are folded just when they come one after another and are found alike, and the
+  leg from the start never is. Comparing their jumps and cues is only tested.
 
-It's proved that folding puts each leg in just one run, with the leg from the start alone, and that
-singing a run's first leg once for each of its numbers gives exactly the sung order of parts. A run
-holds only legs that the program finds alike, and never stops short of one. Comparing their jumps and
-cues is only tested, and so are the passes, bars and notes that are printed for a run.
+These are proved too:
+- Following the marks never goes on forever, whatever the list says.
+- Arrows that need the same room between or beside the rows get different lanes. Finding the room that
+  each needs is only tested.
+- The size chosen for a map fits the sheet, keeps its shape to the millimetre, and is shrunk no more
+  than it has to be. It counts as hard to read just when it's below three quarters. Measuring the map
+  is only tested.
 
-It's also proved that following the marks never goes on forever, whatever the list says, and that
-two stretches of a gap that overlap are never given the same lane. Working out which stretch each
-arrow needs, and drawing it in its lane, are only tested.
-
-For a drawing of any size, it's proved that the size chosen for it fits the sheet, keeps its shape to
-the millimetre and is shrunk no more than it has to be, and that it counts as hard to read just when
-it's below three quarters. That the SVG has that size, with the whole map inside it, and that the
-warning is printed, are only tested.
-
-Checked on every run, which refuses the list if they don't hold. It's proved that no route gets past
-these checks:
-- No section of a coda is sung before its return. This goes by the order before cuts, so a conductor
-  can still cut across the return and go straight to the coda.
+These are checked on every run, and it's proved that a list that breaks one is refused:
+- Each return "al Coda" or "al Fine" that's taken goes on to reach its To Coda or its Fine, before cuts.
+- No section of a coda is sung before its return, before cuts. So a conductor can still cut across
+  the return and go straight to the coda.
 - The total equals the list's own, if it has one.
 
-Only tested: reading the list, that a sound list is accepted, where each mark jumps to, that a Fine
-stops the song, the reason that's given for each jump, which part has a section's marks and cues,
-which line a refusal names, that a cut of bars or passes that don't exist is refused, that the list is
-never overwritten, and all that's drawn or printed.
+It's only tested that a sound list is accepted, that a refusal names the right line, that a cut of
+bars or passes that don't exist is refused, and that the list is never overwritten. So are each jump's
+name, and which part has a section's marks and cues.
+
+The tests work like this:
 - Songs are made up from their musical form, with endings, returns, cuts and cues. The tests follow
   the arrows in the finished SVG, read the cards, the directions and `--text`, and compare each with
   what the form gives.
