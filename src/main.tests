@@ -59,6 +59,20 @@ test "the list is never overwritten" with scenarios {
   })
 }
 
+test "nor is another song's list, an unfinished one, or one that's piped in with a line added"
+    with scenarios {
+  draft = "# not finished\r\n  Section: Verse, eight bars\r\n"
+  command = each("-o song grace", "-o song", "--text -o draft")
+  with_tool(() => {
+    write_file("grace", "title: Grace\nsection: Amen, 2 bars, page 1\n")
+    write_file("draft", draft)
+    ran = run_command(command, input: "{song}\ncut: Amen")
+    expect read_file("song") == song and read_file("draft") == draft
+    expect ran.exit_code == 2 and ran.stdout == ""
+    expect ran.stderr.contains("--out would overwrite a list")
+  })
+}
+
 test "files that can't be read or written" with scenarios {
   with_tool(() => {
     expect run_command("x")
