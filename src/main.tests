@@ -1,5 +1,6 @@
 // These tests run the real main on a simulated machine.
-import server/scenarios { CommandResult, read_file, run_command, write_file }
+import random
+import server/scenarios { CommandResult, read_file, read_file_bytes, run_command, write_file }
 import ./shorthand
 
 const song = """
@@ -70,6 +71,70 @@ test "nor is another song's list, an unfinished one, or one that's piped in with
     expect read_file("song") == song and read_file("draft") == draft
     expect ran.exit_code == 2 and ran.stdout == ""
     expect ran.stderr.contains("--out would overwrite a list")
+  })
+}
+
+const breaks: List<Text> = ["\n", "\r\n", "\r", "\u{b}", "\u{c}", "\u{85}", "\u{2028}", "\u{2029}"]
+const spaces: List<Text> = ["", "", " ", "\t ", "\u{a0}", "\u{2009}", "\u{3000}"]
+
+// None of these starts with "section:".
+const other_lines: List<Text> = [
+  "",
+  "title: Été",
+  "section",
+  "sections: 2",
+  "section 2: Verse",
+  "sec tion: Verse",
+  "# section: Verse, 8 bars, page 1",
+  "cue: section: Verse",
+  "    Section  1st  8 bars  p. 1  Altos: hum",
+]
+
+fn pick(edit rng: random.Rng, choices: [Text]) -> Text { choices[rng.below(choices.size)] }
+
+// A file as some editor might save it.
+fn made_up_file(edit rng: random.Rng, has_section: Bool) -> List<u8> {
+  var lines = List.filled_by(rng.below(4), _ => pick(edit rng, other_lines))
+  if has_section {
+    heading = pick(edit rng, ["section", "Section", "SECTION"]) + pick(edit rng, spaces)
+    value = pick(edit rng, ["", " Verse, 8 bars, page 1", "Été, eight bars"])
+    lines.insert(rng.below(lines.size + 1), "{heading}:{value}")
+  }
+
+  var text = ""
+  for at, line in lines {
+    if at > 0 { text.add(pick(edit rng, breaks)) }
+    text.add(pick(edit rng, spaces) + line)
+  }
+
+  units = "\u{feff}{text}".to_utf16()
+  utf8 = concat([pick(edit rng, ["", "\u{feff}"]), text])
+  match rng.below(6) {
+    0 => units.flat_map(unit => concat([unit.le_bytes()]))
+    1 => units.flat_map(unit => concat([unit.be_bytes()]))
+    2 | 3 => utf8.replace("é", [0xe9])  // as in Latin-1
+    else => utf8
+  }
+}
+
+test "a file is kept if any line starts a section, however it's typed, and else it's replaced"
+    with scenarios {
+  with_tool(() => {
+    var rng = random.new(1)
+    for _ in 0..400 {
+      has_section = rng.below(2) == 0
+      file = made_up_file(edit rng, has_section)
+      command = pick(edit rng, ["song", "song --text"])
+      write_file("saved", file)
+      ran = run_command("{command} -o saved")
+      if has_section {
+        expect ran.exit_code == 2 and ran.stderr.contains("overwrite")
+        expect read_file_bytes("saved") == file
+      } else {
+        expect ran == CommandResult {}
+        expect read_file("saved") == run_command(command).stdout
+      }
+    }
   })
 }
 
