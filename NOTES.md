@@ -21,6 +21,7 @@
 11. A list without bar numbers shows none, and none of its sections is split.
 12. Folding alike legs changes no card, no arrow, no jump's number and no count. A folded leg names
     just the passes that I sing in it.
+13. Saving never costs me a song's list.
 
 ## Other rules
 - A cut removes passes from the order that the printed marks give, and the marks stay in force. So
@@ -82,4 +83,4 @@
 - A shrunk map's sides are rounded to the nearest millimetre, and neither goes below 1 mm. The warning
   that it may be hard to read goes by its scale before that rounding.
 - A refused list leaves the output file as it was.
-- The list itself is never overwritten, however it's given. Nor is an exact copy of it.
+- An exact copy of the list that was read is never overwritten, even if it has no `section:` line.

@@ -12,6 +12,12 @@ jumps, a warning at each backward page turn, and the total of bars.
 With no file, it reads standard input. It exits with 1 if the list is refused, 2 if the list can't
 be read or an option is wrong, and 3 if the output can't be written.
 
+`--out`, or `-o`, never replaces a song's list. A file is safe if any line of it starts with
+`section:`, with any case, spaces or line breaks, even if it has mistakes or is saved as Latin-1 or
+UTF-16 with a byte order mark. The command says that `--out` would overwrite a list, and exits with 2.
+A file that can't be read is left alone too, with exit code 3. Any other file is replaced, such as an
+earlier map or listing, or a draft with no section yet. The shell's `>` protects nothing.
+
 The map is at most 200 mm wide and 270 mm high, which suits A4 and Letter. A larger one is shrunk
 whole, just enough to fit, whatever `--columns` says. Below three quarters of its full size, it's
 still written and the exit code is 0, but standard error warns that it may be hard to read. Another

@@ -36,12 +36,12 @@ fn make(list: [u8], options: Options) -> Output {
 }
 
 // This goes by what the file holds, since a list that comes through a pipe has no name to compare.
+// The list that was read counts even if it has no sections.
 fn would_overwrite(list: [u8], options: Options) -> Bool {
-  options.out is some(out)
-    and io.stat(out.path()) is some(stat)
-    and stat.kind == :file
-    and stat.size == list.size
-    and io.read(out.path()) == list
+  out = options.out else return false
+  if io.stat(out.path())?.kind != :file { return false }
+  held = io.read(out.path())
+  held == list or reader.is_list(held)
 }
 
 fn report(exit_code: u8, message: Str) -> u8 {
@@ -49,6 +49,10 @@ fn report(exit_code: u8, message: Str) -> u8 {
 }
 
 fn main() -> u8 {
+  // No file is written without a look for a list first.
+  claim before io.save_or_print(_, _) { last would_overwrite(_, _) returned false }
+  claim never uses files except [files.read, io.save_or_print]
+
   options = cli.read<Options>("roadmap") catch e { return cli.report(e) }
   list = io.reader_or_stdin(options.list?.path()).read_all() catch e {
     return report(could_not_read, "{e}")
@@ -56,7 +60,7 @@ fn main() -> u8 {
 
   holds_list = would_overwrite(list, options) catch e { return report(could_not_write, "{e}") }
   if holds_list {
-    return cli.report(cli.invalid("roadmap", "--out would overwrite the list"))
+    return cli.report(cli.invalid("roadmap", "--out would overwrite a list"))
   }
 
   output = make(list, options) catch refusal { return report(refused, refusal.message()) }
