@@ -619,6 +619,16 @@ test "a large map is shrunk to fit, with a warning if that's by more than a quar
   })
 }
 
+test "a tall map leaves room for a browser's margins on Letter" with scenarios {
+  directions = "section: Intro, bars 1-4, page 1; |:; section: Vamp, 8 bars, page 1; :| 6 times; "
+    + "section: Amen, 2 bars, page 1; cut: bars 7-8"
+  with_tool(() => {
+    ran = run_command("", input: shorthand.list(directions))
+    expect ran.stdout.lines()[1].trim() == "width='128mm' height='250mm'"
+    expect ran.exit_code == 0 and ran.stderr == ""
+  })
+}
+
 type Slip = drop(u8) | double(u8) | move(u8, u8) | mistype(u8, u8, u8)
 type Slips = List<Slip> where it.size <= 3
 
