@@ -16,18 +16,22 @@ fn Scale.is_below(self, other: Scale) -> Bool { @mm * other.units < other.mm * @
 pub data Fit { width_mm: Int, height_mm: Int, is_hard_to_read: Bool }
 
 pub fn fit(width: Count, height: Count) -> Fit {
-  claim 1 <= result.width_mm <= 200 and 1 <= result.height_mm <= 270
+  // No map runs on to a second sheet. Letter is the shorter paper, and Chromium leaves a margin of
+  // about 10 mm at each end of its 279.
+  claim result.height_mm + 2 * 10 <= 279
+
+  claim 1 <= result.width_mm <= 200 and 1 <= result.height_mm <= 250
 
   // A drawing that fits has 0.24 mm to the unit. Any other just fills the sheet one way.
-  claim if width * 24 <= 200_00 and height * 24 <= 270_00 {
+  claim if width * 24 <= 200_00 and height * 24 <= 250_00 {
     is_near(result.width_mm, width * 24, 100) and is_near(result.height_mm, height * 24, 100)
   } else {
     (result.width_mm == 200 and is_near(result.height_mm, height * 200, width))
-      or (result.height_mm == 270 and is_near(result.width_mm, width * 270, height))
+      or (result.height_mm == 250 and is_near(result.width_mm, width * 250, height))
   }
 
   // It's hard to read if it wouldn't fit at 0.18 mm to the unit.
-  claim result.is_hard_to_read == (width * 18 > 200_00 or height * 18 > 270_00)
+  claim result.is_hard_to_read == (width * 18 > 200_00 or height * 18 > 250_00)
 
   across = Scale { mm: max_width_mm, units: width }
   down = Scale { mm: max_height_mm, units: height }

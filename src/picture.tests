@@ -216,8 +216,8 @@ test "the whole map is on one sheet, in its own shape and no smaller than it has
     expect part.texts().all(text => page.holds(text.position()))
   }
 
-  scale = min(0.24, min(200.0 / F64(page.right), 270.0 / F64(page.bottom)))
-  for (side, units, limit) in [("width", page.right, 200), ("height", page.bottom, 270)] {
+  scale = min(0.24, min(200.0 / F64(page.right), 250.0 / F64(page.bottom)))
+  for (side, units, limit) in [("width", page.right, 200), ("height", page.bottom, 250)] {
     length = number((root.get(side) else panic("there's no {side}")).trim_suffix("mm"))
     expect 1 <= length <= limit and (F64(length) - F64(units) * scale).abs() < 1.0
   }
