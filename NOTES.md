@@ -15,7 +15,7 @@
 6. I sing no bar that the conductor cut, and lose no other.
 7. I can trace every arrow: none runs through a section, along another arrow or over a number.
 8. The notes name every pass that's cut, once, and none that I sing.
-9. The whole map fits on one sheet.
+9. The whole map prints on one sheet of A4 or Letter.
 10. In a numbered list, every jump gives the bar I leave, the bar I sing next and the page it's on.
     No page is guessed.
 11. A list without bar numbers shows none, and none of its sections is split.

@@ -18,7 +18,7 @@ UTF-16 with a byte order mark. The command says that `--out` would overwrite a l
 A file that can't be read is left alone too, with exit code 3. Any other file is replaced, such as an
 earlier map or listing, or a draft with no section yet. The shell's `>` protects nothing.
 
-The map is at most 200 mm wide and 270 mm high, which suits A4 and Letter. A larger one is shrunk
+The map is at most 200 mm wide and 250 mm high, which suits A4 and Letter. A larger one is shrunk
 whole, just enough to fit, whatever `--columns` says. Below three quarters of its full size, it's
 still written and the exit code is 0, but standard error warns that it may be hard to read. Another
 number of columns may help. `--text` never warns of this.

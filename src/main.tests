@@ -605,8 +605,8 @@ test "a large map is shrunk to fit, with a warning if that's by more than a quar
     ("A; B; C; D", 4, "width='186mm' height='48mm'", ""),
     ("A; Segno; B; Segno 2; C; D; D.C.; D.S.; D.S. 2", 4, "width='200mm' height='106mm'", ""),
     ("A; :| 31 times", 4, "width='105mm' height='215mm'", ""),
-    ("A; :| 61 times", 4, "width='79mm' height='270mm'", ""),
-    ("A; :| 62 times", 4, "width='78mm' height='270mm'", warning),
+    ("A; :| 55 times", 4, "width='79mm' height='250mm'", ""),
+    ("A; :| 56 times", 4, "width='78mm' height='250mm'", warning),
     ("A; B; C; D; E; F; G; H", 8, "width='200mm' height='26mm'", warning),
   )
   with_tool(() => {

@@ -2,7 +2,7 @@
 import ./score { Count }
 
 const max_width_mm = 200
-const max_height_mm = 270
+const max_height_mm = 250
 
 // So many millimeters for so many of the drawing's units.
 data Scale { mm: Count, units: Count }
@@ -59,11 +59,11 @@ fn Scale.measure(self, length: Count, rounding: Round) -> Int {
 }
 
 test "the edges of the sheet, and of what's easy to read" {
-  expect fit(833, 1125) == Fit { width_mm: 200, height_mm: 270, is_hard_to_read: false }
+  expect fit(833, 1041) == Fit { width_mm: 200, height_mm: 250, is_hard_to_read: false }
   expect fit(1111, 500) == Fit { width_mm: 200, height_mm: 90, is_hard_to_read: false }
   expect fit(1112, 500) == Fit { width_mm: 200, height_mm: 90, is_hard_to_read: true }
-  expect fit(1000, 1500) == Fit { width_mm: 180, height_mm: 270, is_hard_to_read: false }
-  expect fit(1000, 1501) == Fit { width_mm: 180, height_mm: 270, is_hard_to_read: true }
-  expect fit(400, 1_000_000) == Fit { width_mm: 1, height_mm: 270, is_hard_to_read: true }
+  expect fit(1000, 1388) == Fit { width_mm: 180, height_mm: 250, is_hard_to_read: false }
+  expect fit(1000, 1389) == Fit { width_mm: 180, height_mm: 250, is_hard_to_read: true }
+  expect fit(400, 1_000_000) == Fit { width_mm: 1, height_mm: 250, is_hard_to_read: true }
   expect fit(1_000_000, 200) == Fit { width_mm: 200, height_mm: 1, is_hard_to_read: true }
 }

@@ -10,7 +10,7 @@ awk 'BEGIN { for (n = 1; n <= 2000; n++) {
 } }' > movements.txt
 timeout 60 "$PROGRAM" movements.txt -o movements.svg 2> err
 grep -qF 'Total: 60,000 bars' movements.svg
-grep -qF "width='1mm' height='270mm'" movements.svg
+grep -qF "width='1mm' height='250mm'" movements.svg
 grep -qF 'may be hard to read' err
 test "$(grep -c 'Leave out: ' movements.svg)" = 2000
 
