@@ -33,6 +33,14 @@ test "cuts add jumps, move them and remove them" {
   expect jumps("A; B; C; cut: A; cut: C").is_empty()
 }
 
+test "if an ending or a coda starts with endings, a jump is named for the one that it skips to" {
+  expect jumps("|:; A; ending 1; B; :|; ending 2; |:; ending 1-2; C; :|; ending 3; D; D.C.")
+    == ["1>0 Repeat !1", "0>2 To ending 2", "2>2 Repeat", "3>0 D.C. !1", "0>3 To ending 3"]
+  expect jumps(
+    "A; To Coda; B; D.C. al Coda; Coda; |:; ending 2; C; :|; ending 1; D; :|; ending 3; E"
+  ) == ["1>0 D.C. al Coda !1", "0>3 To ending 1", "3>2 Repeat !3", "2>4 Repeat"]
+}
+
 test "the legs are the sung order, split at the jumps" {
   way = planned("A; |:; B; :|; C")
   expect way.leg(0).map(pass => pass.section) == [0, 1]
