@@ -198,3 +198,33 @@ test "tangled lists are refused by the mark at fault, or else keep each coda for
 
   expect accepted > 10_000 and with_two_codas > 500
 }
+
+// Goes by the jump's words, and by the marks that are printed just before the place where it lands.
+fn lands_as_named(song: Score, way: Route, jump: Jump) -> Bool {
+  name = jump.reason()
+  place = name.trim_suffix(", then cut").strip_prefix("To ") else return true
+  named = reader.read(shorthand.list("{place}; A")).items[0].symbol
+  symbols = song.items.map(item => item.symbol)
+  landing = symbols.find(:section(way.parts[jump.to].section)) else panic("it's in the list")
+  symbols[..landing].last_where(symbol => symbol == named or symbol is :section(_)) == named
+}
+
+test "in a tangled list, with or without a cut, a jump To an ending or a Coda lands there" {
+  set_time_limit(120s)
+  var named = 0
+  for seed in 0..10_000 {
+    directions = tangles.make(seed)
+    whole = planned(directions) catch _ { continue }
+    cuts = whole.sung.map(pass => "cut: {Char(u8(Int('A') + pass.section))}, pass {pass.number}")
+    for cut in [""] + cuts {
+      song = reader.read(shorthand.list("{directions}; {cut}"))
+      way = plan(song)
+      named += way.jumps.count(jump => jump.reason().starts_with("To "))
+      if way.jumps.first_where(jump => not lands_as_named(song, way, jump)) is some(jump) {
+        panic("in {directions}; {cut}, \"{jump.reason()}\" lands somewhere else")
+      }
+    }
+  }
+
+  expect named > 10_000
+}
