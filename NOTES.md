@@ -22,12 +22,15 @@
 12. Folding alike legs changes no card, no arrow, no jump's number and no count. A folded leg names
     just the passes that I sing in it.
 13. Saving never costs me a song's list.
+14. A jump that says "To ending" or "To Coda" lands there.
 
 ## Other rules
 - A cut removes passes from the order that the printed marks give, and the marks stay in force. So
   cutting a bridge doesn't cut the D.S. at its end, and a cut may lead straight to the coda.
 - A return is cut out if nothing is sung before it, or if the next section sung is printed later than
   the last one sung. The jump that starts with its To Coda is then dashed, and named just "Cut".
+- An ending or a coda may start with endings of its own. A jump to it that skips straight on to a later
+  one of those is named for that one.
 - The directions say where a cut leads, as in "Cut to Bridge". Any other jump has a colon there.
 - Each unbroken run of cut passes has one note, which names them in the order before cuts. A name
   has its pass in brackets, unless the section has only one before cuts.

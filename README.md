@@ -26,8 +26,9 @@ number of columns may help. `--text` never warns of this.
 ## Cuts
 
 A cut's arrow is dashed, and the directions under the map say where it leads, as in "Cut to Bridge".
-If the cuts take out a return, the jump from its `To Coda` is a cut too. Each unbroken run of cut
-passes has a note, in the directions and in `--text`:
+If the cuts take out a return, the jump from its `To Coda` is a cut too. A cut that goes back by a
+repeat or a return says so, as in "Repeat, then cut". One that skips the start of an ending or a coda
+is just "Cut". Each unbroken run of cut passes has a note, in the directions and in `--text`:
 
     Leave out: Bridge (2nd), Solo
     Ignore D.S. al Coda after Bridge. Leave out: Verse (2nd)

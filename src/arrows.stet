@@ -71,7 +71,16 @@ pub fn Arrow.draw(self, wire: Wire) -> Html {
 }
 
 test "jumps share an arrow only if they take the same way for the same kind of reason" {
-  back = Jump { from: 2, to: 0, step: 1, mark: none, is_cut: false, back_to_page: none }
+  back = Jump {
+    from: 2,
+    to: 0,
+    step: 1,
+    mark: none,
+    later_mark: none,
+    is_cut: false,
+    back_to_page: none,
+  }
+
   jumps = [back, back, Jump { ..back, to: 1 }, back, Jump { ..back, is_cut: true }]
   expect gather(jumps).map(arrow => arrow.label()) == ["1–2, 4", "3", "5"]
 }

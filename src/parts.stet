@@ -20,8 +20,9 @@ pub data Pass {
   section: Size,
   part: Size,
   number: Int,
-  next_mark: Item? = none,  // the first mark that's obeyed on leaving it
-  is_only: Bool = false,    // whether its section has no other pass
+  next_mark: Item? = none,   // the first mark that's obeyed on leaving it
+  later_mark: Item? = none,  // the last, if that one leads straight to more
+  is_only: Bool = false,     // whether its section has no other pass
   is_cut: Bool = false,
   has_cue: Bool = false,  // whether it's the first part that's sung in this pass
 }
@@ -341,6 +342,7 @@ fn add_passes(edit all: List<Pass>, whole: SectionPass, all_parts: [Part], first
       part,
       number: whole.number,
       next_mark: if part + 1 == end { whole.next_mark } else { none },
+      later_mark: if part + 1 == end { whole.later_mark } else { none },
       is_only: whole.is_only,
       is_cut: not is_sung,
       has_cue: is_sung and is_cue_due,

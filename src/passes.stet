@@ -7,6 +7,7 @@ pub data SectionPass {
   section: Size,
   number: Int,  // counted before any cut, so that verse 3 is still verse 3 when verse 2 is cut
   next_mark: Item? = none,  // the first mark that's obeyed on leaving it
+  later_mark: Item? = none,  // the last, if that one leads straight to more
   is_only: Bool = false,  // whether its section has no other pass
   sung: List<Bars>,  // each unbroken run of its bars that isn't cut
 }
@@ -167,8 +168,9 @@ fn number(trail: [Item], sections: [Section]) -> List<SectionPass> {
     if item.symbol is :section(section) {
       counts.increment(section)
       all.push(SectionPass { section, number: counts[section], sung: [sections[section].bars] })
-    } else if all.last() is some(last) and last.next_mark is none {
-      all[all.size - 1].next_mark = item
+    } else if not all.is_empty() {
+      edit last = all[all.size - 1]
+      if last.next_mark is none { last.next_mark = item } else { last.later_mark = item }
     }
   }
 

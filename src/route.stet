@@ -5,11 +5,12 @@ import ./score { Count, Item, Refusal, Score }
 import ./walk
 
 pub data Jump {
-  from: Size,    // the part that it leaves at the end of
-  to: Size,      // the part that it lands at the start of
-  step: Size,    // where it lands in the sung order
-  mark: Item?,   // the printed mark that it starts by obeying, if any
-  is_cut: Bool,  // whether it leaves out something that's printed
+  from: Size,         // the part that it leaves at the end of
+  to: Size,           // the part that it lands at the start of
+  step: Size,         // where it lands in the sung order
+  mark: Item?,        // the printed mark that it starts by obeying, if any
+  later_mark: Item?,  // the last one that it obeys, before cuts, if there are several
+  is_cut: Bool,       // whether it leaves out something that's printed
   back_to_page: Count?,
 }
 
@@ -218,6 +219,7 @@ fn join_up(printed: [Part], all: [Pass]) -> (List<Pass>, List<Jump>) {
       to: next.part,
       step,
       mark: if is_return_cut_out { none } else { pass.next_mark },
+      later_mark: pass.later_mark,
       is_cut: is_return_cut_out or all[at + 1].is_cut,
       back_to_page: backward_turn(printed[pass.part], printed[next.part]),
     })
@@ -286,6 +288,12 @@ pub fn Jump.reason(self) -> Text {
   // "Repeat, then cut" would be a puzzling name for an arrow that points forward.
   if @is_cut and @to > @from { return "Cut" }
   mark = @mark else return "Cut"
+
+  // These are named for a place, which has to be the one where the jump lands.
+  if mark.symbol is :ending(_) | :to_coda(_) {
+    return if @is_cut { "Cut" } else { jump_name(@later_mark else mark) }
+  }
+
   if @is_cut { "{jump_name(mark)}, then cut" } else { jump_name(mark) }
 }
 

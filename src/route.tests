@@ -212,7 +212,7 @@ fn lands_as_named(song: Score, way: Route, jump: Jump) -> Bool {
 test "in a tangled list, with or without a cut, a jump To an ending or a Coda lands there" {
   set_time_limit(120s)
   var named = 0
-  for seed in 0..10_000 {
+  for seed in 0..60_000 {
     directions = tangles.make(seed)
     whole = planned(directions) catch _ { continue }
     cuts = whole.sung.map(pass => "cut: {Char(u8(Int('A') + pass.section))}, pass {pass.number}")

@@ -124,6 +124,7 @@ fn Song.jump(self, from: Size, to: Size) -> Leg {
     passes: [@passes[to]],
     reason: match @passes[from + 1].via {
       some(mark) if not is_cut => mark
+      some(mark) if mark.starts_with("To ") => "Cut"
       some(mark) if reached <= left and not has_no_return => "{mark}, then cut"
       else => "Cut"
     },
