@@ -646,6 +646,13 @@ test "a gap in the bar numbers is refused by its line" with scenarios {
   })
 }
 
+test "a last ending with two numbers is told that it needs just one" with scenarios {
+  with_tool(() => {
+    expect refused_with("|:; A; ending 1,3; B; :|; ending 2,4; C")
+      == `line 6, "ending 2,4": the last ending needs just one number, the highest`
+  })
+}
+
 test "a cut by bar is refused if it lacks a page start or a pass" with scenarios {
   with_tool(() => {
     expect refused_with(
