@@ -119,8 +119,13 @@ fn unpaired(marks: [Symbol], repeats: [Repeat]) -> List<Fault> {
       }
     }
 
-    is_unfinished = repeat.closers.is_empty() or numbers_over(marks[repeat.end]) != [times]
+    is_misnumbered = numbers_over(marks[repeat.end]) != [times]
+    goes_on = repeats[index + 1..].first_where(each => not each.endings.is_empty()) is some(next)
+      and not (next.endings.any(at => numbers_over(marks[at]).has(1))
+        and (seen.has(1) or marks[repeat.end..next.endings[0] - 1].has(:repeat_start)))
+    is_unfinished = repeat.closers.is_empty() or (is_misnumbered and goes_on)
     blame(edit faults, repeat.end, "each ending but the last", is_unfinished)
+    blame(edit faults, repeat.end, "one number, the highest", is_misnumbered and not is_unfinished)
     for number in 1..times {
       blame(edit faults, repeat.end, "no ending {number}", not seen.has(number))
     }

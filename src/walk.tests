@@ -43,18 +43,58 @@ test "endings that go back by a return don't close a repeat" {
     == `line 1, "|:": no ":|" closes this repeat before the ending on line 8`
 }
 
+const unfinished =
+  `each ending but the last needs its sections, then ":|", and then the next ending`
+
+const misnumbered = "the last ending needs just one number, the highest"
+
 test "endings that don't add up are named" {
-  unfinished = `each ending but the last needs its sections, then ":|", and then the next ending`
   expect order("A; ending 1; B; :|; C") == `line 2, "ending 1": ` + unfinished
   expect order("A; ending 1; B; ending 2; C") == `line 2, "ending 1": ` + unfinished
-  expect order("A; ending 1; B; :|; ending 2, 3; C") == `line 5, "ending 2, 3": ` + unfinished
-  expect order("A; ending 2; B; :|; ending 1; C") == `line 5, "ending 1": ` + unfinished
+  expect order("A; ending 1; B; :|; ending 2, 3; C") == `line 5, "ending 2, 3": ` + misnumbered
+  expect order("A; ending 2; B; :|; ending 1; C") == `line 5, "ending 1": ` + misnumbered
+  expect order("A; ending 2; B; :|; ending 3, 4; C; |:; D; ending 1; E; :|; ending 2; F")
+    == `line 5, "ending 3, 4": ` + misnumbered
   expect order("A; ending 1; B; :|; ending 3; C") == `line 5, "ending 3": there's no ending 2`
   expect order("A; ending 1; B; :|; ending 1; C") == `line 5, "ending 1": ending 1 is given twice`
   expect order("A; ending 1; B; :| 3 times; ending 2; C")
     == `line 4, ":| 3 times": the endings go up to 2`
   expect order("A; ending 1; B; :|; ending 2")
     == `line 5, "ending 2": a section has to come after this mark`
+}
+
+test "however endings share four times round, a refusal asks for what the list really lacks" {
+  closer = each(":|", "D.C.")
+  after = each(
+    "",
+    ":|",
+    "|:; X; ending 1; Y; :|; ending 2; Z",
+    "Segno; W; ending 5; X; D.S.; ending 1-4; Y; D.S.; ending 6; Z",
+  )
+  for choice in 0..4.pow(4) {
+    endings = [0, 1, 2, 3]
+      .map(ending => [1, 2, 3, 4].filter(time => choice / 4.pow(time - 1) % 4 == ending))
+      .filter(numbers => not numbers.is_empty())
+    if endings.size == 1 { continue }
+    marks = endings.map(numbers => "ending {score.number_ranges(numbers)}")
+    pieces = List.filled_by(marks.size, at => "{marks[at]}; {"BCDE"[at..at + 1]}")
+    sung = order("A; {pieces.join("; {closer}; ")}; {after}")
+    last = endings.size - 1
+    expect sung.ends_with("\"{marks[last]}\": {misnumbered}") == (endings[last] != [4])
+    expect not sung.ends_with(unfinished)
+
+    // Each closing mark in turn is left out, or typed backward. That can't be seen in an ending
+    // that's numbered like a last one.
+    for at in 1..=last {
+      highest = endings[..at].flat_map(numbers => numbers).max() else panic("each has a number")
+      if at > 1 and endings[at - 1] == [highest] { continue }
+      (start, rest) = (pieces[..at].join("; {closer}; "), pieces[at..].join("; {closer}; "))
+      for slip in ["", "|:"] {
+        expect order("A; {start}; {slip}; {rest}; {after}")
+          .ends_with("\"{marks[at - 1]}\": {unfinished}")
+      }
+    }
+  }
 }
 
 test "returns" {
