@@ -77,6 +77,8 @@
   refused by that Coda.
 - Repeats can't be nested, and an ending that goes back can hold only sections. Each "|:" needs a
   ":|", even if endings that go back by a D.C. or a D.S. come after it.
+- An ending that stands alone, or has more of its repeat's endings further on, is told of a missing
+  ":|", and not that the last ending needs one number.
 - A repeat that goes round more than 999 times is refused.
 - The map always states the total. The list may state one too, and is refused if the two differ.
 - Every jump to an earlier page gets a warning, even if the two pages face each other.

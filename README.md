@@ -101,6 +101,9 @@ Directions that never reach an ending are refused. Without its `To Coda`, the li
 
 These rules limit a list too:
 - A repeat can go round at most 999 times.
+- The last ending needs just one number, the highest. If the score has endings "1, 3" and "2, 4", and
+  the third and fourth times come after a return, list them as `ending 1` and `ending 2`. Then add
+  `with repeats` to the return, as in `D.C. with repeats`.
 - A bare `D.C.` or `D.S.` is taken and then sung past. A `To Coda`, or a `Fine` that doesn't end the
   list, is refused unless a return says `al Coda` or `al Fine`.
 - A coda runs to the next `Coda`, or else to the end. A list whose marks reach any of it before its

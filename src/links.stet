@@ -171,10 +171,15 @@ fn Linker.add_endings(edit self, first: Size) -> Size {
 
   last_line = @items[at].line
   times = ending_for.keys().max() else panic("an ending has a number")
-  if closers.is_empty() or @items[at].symbol != :ending([times]) {
+  is_misnumbered = @items[at].symbol != :ending([times])
+  if closers.is_empty() or (is_misnumbered and @has_endings_after(at, ending_for.has(1))) {
     fail last_line.refusal(
       "each ending but the last needs its sections, then \":|\", and then the next ending"
     )
+  }
+
+  if is_misnumbered {
+    fail last_line.refusal("the last ending needs just one number, the highest")
   }
 
   var endings = List<Size>()
@@ -191,6 +196,23 @@ fn Linker.add_endings(edit self, first: Size) -> Size {
   @links.repeat_of[first] = @links.repeats.size
   @add_repeat(at, times, endings, closers)
   at
+}
+
+// Whether the run of endings that stops at `last` goes on later, so that it only stopped for want
+// of a ":|". Another repeat's endings would have a 1 of their own.
+fn Linker.has_endings_after(self, last: Size, has_ending_1: Bool) -> Bool {
+  gap = @items[last + 1..].find_where(item => item.symbol is :ending(_)) else return false
+  var at = last + 1 + gap
+
+  // A "|:" just before an ending is likely a ":|" that was typed backward.
+  is_reopened = @items[last..at - 1].any(item => item.symbol is :repeat_start)
+  while @items[at].symbol is :ending(numbers) {
+    if numbers.has(1) { return not (has_ending_1 or is_reopened) }
+    closer = @closer_before_next_ending(at) else break
+    at = closer + 1
+  }
+
+  true
 }
 
 // Finds the mark that goes back from this ending, if another ending comes straight after that.

@@ -126,6 +126,10 @@ test "with repeats, a mark inside one waits for the last time round" {
   expect order("|:; A; D.C.; B; :|") == "ABAAB"
 }
 
+test "endings 1, 3 and 2, 4 are listed as 1 and 2, with a return that has repeats" {
+  expect order("|:; A; ending 1; B; :|; ending 2; C; D.C. with repeats") == "ABACABAC"
+}
+
 test "with repeats applies to its own return alone" {
   expect order("|:; A; :|; Segno; |:; B; :|; D.S. with repeats; C; D.C.") == "AABBBBCABC"
   expect order("A; To Coda; |:; B; :|; Fine; C; D.C. al Coda with repeats; Coda; D; D.C. al Fine")
