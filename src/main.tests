@@ -666,6 +666,18 @@ test "a cut by bar is refused if it lacks a page start or a pass" with scenarios
   })
 }
 
+test "a total may have its comma" with scenarios {
+  with_tool(() => {
+    expect listed("section: A, 2 bars, page 1; :| 600 times; total: 1,200 bars") == """
+          A        1st  2 bars  p. 1
+      (1–599) Repeat
+          A  2nd–600th  2 bars  p. 1
+      1,200 bars, 599 jumps, 0 backward page turns
+
+      """
+  })
+}
+
 test "a large map is shrunk to fit, with a warning if that's by more than a quarter"
     with scenarios {
   warning = "roadmap: warning: the map was shrunk to fit one sheet, and may be hard to read\n"
