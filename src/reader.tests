@@ -205,6 +205,43 @@ test "a total is a number of bars, given once" {
   expect reason("total: 8 bars\ntotal: 8 bars") == "the song already has a total"
 }
 
+test "a total has a comma between each of its thousands, or has none" {
+  printed = each("999", "1,200", "12,000", "120,000", "1,020,003")
+  digits = printed.replace(",", "")
+  for zero in ["", "0"] {
+    for commas in 0..(2 << digits.size) {
+      var typed: Text = zero
+      for at in 0..=digits.size {
+        if ((commas >> at) & 1) == 1 { typed.add(",") }
+        if at < digits.size { typed.add(digits[at..at + 1]) }
+      }
+
+      list = "section: A, 1 bar, page 1\ntotal: {typed} bars"
+      if commas == 0 or typed == printed {
+        expect read(list).total?.bars == digits.to_int()
+      } else {
+        expect reason(list) == `write a total like "total: 84 bars"`
+      }
+    }
+  }
+}
+
+test "no other number takes a comma" {
+  line = each(
+    "section: B, N bars, page 2000",
+    "section: B, 1 bar, pages 2000-N",
+    "page 2 starts at bar N",
+    "cue N: Sing",
+    "cut: bar N",
+    "cut: A, pass N",
+    "Coda N",
+    "D.S. N",
+  )
+  list = "section: A, bars 1-3000, pages 1-2000\n{line}"
+  expect reason(list.replace("N", "2400")) == "accepted"
+  expect reason(list.replace("N", "2,400")) != "accepted"
+}
+
 test "a cue is for one pass, or else for all the others" {
   first = "section: A, 1 bar, page 1\n"
   section = read(first + "  cue 2: Sing: softly\n  cue: Sing").sections[0]

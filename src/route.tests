@@ -60,6 +60,13 @@ test "the total counts what's sung, and has to match the one that's stated" {
   }
 }
 
+test "any total that's printed can be copied into the list" (number: Count) {
+  bars = max(1, number / 10.pow(each(0..=18)))
+  directions = "section: A, {bars} bars, page 1"
+  summary = planned(directions).summary()
+  expect planned("{directions}; total: {summary.cut_text(", ").0}").bars == bars
+}
+
 test "a made-up song is sung in the order that its form gives" (sketch: songs.Sketch) {
   song = songs.compose(sketch)
   way = plan(reader.read(song.list()))
