@@ -113,6 +113,7 @@ These rules limit a list too:
   refused if that doesn't come past it. This can happen between a `Segno` and a `|:`, when one ending
   closes with `D.S.` and a later one with `:|`.
 - A `total` can be left out. If it's given, it has to be the bars that are sung, after the cuts.
+  Write `1,200 bars`, as the program does, or `1200 bars`. No other number takes a comma.
 
 ## Bar numbers
 

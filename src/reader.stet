@@ -87,7 +87,7 @@ fn Reader.set_title(edit self, line: Line, title: Str) {
 
 fn Reader.set_total(edit self, line: Line, value: Str) {
   if @score.total is not none { fail line.refusal("the song already has a total") }
-  bars = parse_bars(value) else fail line.refusal("write a total like \"total: 84 bars\"")
+  bars = parse_total(value) else fail line.refusal("write a total like \"total: 84 bars\"")
   @score.total = StatedTotal { bars, line }
 }
 
@@ -334,6 +334,14 @@ fn parse_bars(text: Str) -> Count? {
     [number, "bar" | "bars"] => parse_count(number)
     else => none
   }
+}
+
+// Reads "1200 bars", or "1,200 bars" with its commas just where a total is printed with them.
+fn parse_total(text: Str) -> Count? {
+  if not text.has(',') { return parse_bars(text) }
+  (number, some(noun)) = text.cut(' ') else return none
+  bars = try parse_bars("{number.replace(",", "")} {noun}")
+  if number == bars.with_commas() { bars } else { none }
 }
 
 // Reads "page 2" or "pages 2-3", if the noun is "page".
