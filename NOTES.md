@@ -1,9 +1,9 @@
 # Notes
 
 ## Open questions about the spec
-- Should the notes of a folded run be folded too? A section that's cut from every pass of a vamp has
-  a note for each pass, under the one folded leg. They're kept apart, since each run of cut passes has
-  its own note.
+- What should a jump be called if it skips the start of its ending or coda with nothing cut? That
+  happens where one starts with endings of its own. It's named for the ending that it lands on, since
+  "Cut" would be untrue.
 
 ## Rules that must always hold
 1. If I follow the numbered arrows, I sing exactly the sung order.
@@ -45,6 +45,7 @@
   parts with the same cues. Cues are compared by their words. The leg from the start is never folded.
 - Cuts don't keep alike legs apart. A folded leg's passes skip any that's cut, as in "2nd–4th, 6th",
   and it has the notes of all its legs. In `--text`, each comes before the row with the next pass sung.
+- Notes don't fold, and nor does a pair of legs that recurs.
 - The directions' column of badges widens if a folded leg's badge needs more room than START's.
 - Passes are numbered before cuts: verse 3 is still the 3rd when verse 2 is cut.
 - A cut's stretch has to name its first pass if that section has several. A section's name means its
@@ -79,6 +80,7 @@
   ":|", even if endings that go back by a D.C. or a D.S. come after it.
 - An ending that stands alone, or has more of its repeat's endings further on, is told of a missing
   ":|", and not that the last ending needs one number.
+- A repeat from the top with no "|:" gets no warning.
 - A repeat that goes round more than 999 times is refused.
 - The map always states the total. The list may state one too, and is refused if the two differ.
 - Every jump to an earlier page gets a warning, even if the two pages face each other.
@@ -88,4 +90,6 @@
 - A shrunk map's sides are rounded to the nearest millimetre, and neither goes below 1 mm. The warning
   that it may be hard to read goes by its scale before that rounding.
 - A refused list leaves the output file as it was.
+- An earlier listing counts as a list, and is kept, if its title or a section's name starts with
+  "Section:".
 - An exact copy of the list that was read is never overwritten, even if it has no `section:` line.

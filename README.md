@@ -163,6 +163,24 @@ Each card, row and note then has its bars, and each jump says where it leaves an
 - A section that's called "Bars 1-8" is still what `cut: Bars 1-8` means.
 - A list that isn't numbered can't give bar numbers, page starts or cuts by bar.
 
+**Careful: a bar's pass is its section's, and not the time round.** Here bars 11–14 come the second time
+round, but that's their first pass:
+
+    |:
+    section: Verse, bars 1-8, page 1
+    ending 1
+    section: First, 2 bars, page 1
+    :|
+    ending 2
+    section: Second, 4 bars, page 1
+
+So `cut: bars 7-12, pass 1` cuts bars 7–10 the first time round, and also 11–12 the second time, and
+`pass 2` is refused. To cut from bar 7 into the second ending, the second time round, use `through`:
+
+    cut: bar 7, pass 2, through bar 12
+
+That follows the sung order, so it leaves out bars 7–8 and 11–12, and the first ending is still sung.
+
 ## What's proved, and what's only tested
 
 The proofs are about the route that the program works out: the sung order, the jumps, what's left out
@@ -198,6 +216,8 @@ These are proved too:
 - The size chosen for a map fits the sheet, keeps its shape to the millimetre, and is shrunk no more
   than it has to be. It counts as hard to read just when it's below three quarters. Measuring the map
   is only tested.
+- Nothing is saved until the check for a list in that file has found none. The check itself is only
+  tested.
 
 These are checked on every run, and it's proved that a list that breaks one is refused:
 - Each return "al Coda" or "al Fine" that's taken goes on to reach its To Coda or its Fine, before cuts.
@@ -206,8 +226,8 @@ These are checked on every run, and it's proved that a list that breaks one is r
 - The total equals the list's own, if it has one.
 
 It's only tested that a sound list is accepted, that a refusal names the right line, that a cut of
-bars or passes that don't exist is refused, and that the list is never overwritten. So are each jump's
-name, and which part has a section's marks and cues.
+bars or passes that don't exist is refused, and that a jump "To ending" or "To Coda" lands there. So
+are each jump's name, and which part has a section's marks and cues.
 
 The tests work like this:
 - Songs are made up from their musical form, with endings, returns, cuts and cues. The tests follow
@@ -222,6 +242,7 @@ The tests work like this:
   model that cuts and splits them one bar at a time (src/numbered.tests).
 - Made-up vamps, with cues and cuts, are compared with a model's folded legs, in `--text` and in the
   directions (src/vamps.tests).
+- Files are made up with and without a `section:` line, in several encodings, and then saved over.
 - In the finished SVG, no arrow runs through a card, along another arrow, or over a number or a
   warning. Arrows may cross.
 

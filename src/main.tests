@@ -504,6 +504,21 @@ test "a stretch may have a bar at one end and a section at the other" with scena
   })
 }
 
+test "a second ending's bars are in their first pass, and a stretch can run into them"
+    with scenarios {
+  list = "|:; section: Verse, bars 1-8, page 1; ending 1; section: First, 2 bars, page 1; :|; "
+    + "ending 2; section: Second, 4 bars, page 1"
+  (cut, expected) = each(
+    ("bars 7-12, pass 1", "Verse b. 7–8 (1st), First b. 9–10; Second b. 11–12"),
+    ("bar 7, pass 2, through bar 12", "Verse b. 7–8 (2nd), Second b. 11–12"),
+  )
+  with_tool(() => {
+    text = listed("{list}; cut: {cut}")
+    expect text.lines().filter_map(line => line.strip_prefix("Leave out: ")).join("; ") == expected
+    expect refused_with("{list}; cut: bars 7-12, pass 2").ends_with("bar 9 has only 1 pass")
+  })
+}
+
 test "a vamp is listed once, but a last time round that reads on keeps its own leg" with scenarios {
   with_tool(() => {
     expect listed("|:; section: Vamp, 2 bars, page 3; :| 8 times; section: Amen, 4 bars, page 3")
