@@ -35,7 +35,7 @@
 - Each unbroken run of cut passes has one note, which names them in the order before cuts. A name
   has its pass in brackets, unless the section has only one before cuts.
 - A note starts with "Stop after" if nothing is sung after the run. It starts with "Ignore" if the
-  choir reads on past a mark that makes a jump without cuts, and gives that jump's name. A mark that
+  choir reads on past a mark that makes a jump without cuts, and gives that mark's name. A mark that
   only leads to the next section makes no jump.
 - In `--text`, a note is an unindented line where the run falls, after any jump's line. In the
   directions, it's under the leg that holds the next pass sung, or else the last leg, and after that

@@ -216,8 +216,8 @@ These are proved too:
 - The size chosen for a map fits the sheet, keeps its shape to the millimetre, and is shrunk no more
   than it has to be. It counts as hard to read just when it's below three quarters. Measuring the map
   is only tested.
-- Nothing is saved until the check for a list in that file has found none. The check itself is only
-  tested.
+- Nothing is saved until the check for a list has found none. That it looks in the right file, and
+  finds any list there, is only tested.
 
 These are checked on every run, and it's proved that a list that breaks one is refused:
 - Each return "al Coda" or "al Fine" that's taken goes on to reach its To Coda or its Fine, before cuts.
