@@ -3,7 +3,7 @@ import unicode
 
 pub type Count = Int where it >= 1
 
-// Every time round is drawn, so a repeat needs a limit. See NOTES.md.
+// Every time round is drawn, so a repeat needs a limit. README.md gives it.
 pub const max_times = 999
 pub type Times = Int where 1 <= it <= max_times
 
