@@ -1,8 +1,6 @@
 // Checks that each arrow can be traced in the finished SVG, with the real sizes of its labels.
 import ./numbered
-import ./picture
-import ./reader
-import ./route
+import ./samples { Columns }
 import ./sheet { Area, Part, Point, Shape }
 import ./shorthand
 import ./songs
@@ -89,8 +87,7 @@ fn ink_of(arrow: Part) -> Ink {
 }
 
 fn check_traceable(list: Str, columns: Int) {
-  song = reader.read(list)
-  seen = sheet.see(picture.draw(song, route.plan(song), columns).svg)
+  seen = sheet.see(shorthand.drawn(list, columns))
   cards = seen.cards.map(card => card.frame())
   read_ons = seen.rest.of_class("read-on").map(path => {
     Point { x, y } = path.start()
@@ -132,8 +129,6 @@ fn check_traceable(list: Str, columns: Int) {
   }
 }
 
-type Columns = Int where 1 <= it <= 6
-
 test "a made-up song's arrows can be traced" (
   sketch: songs.Sketch,
   numbering: numbered.Numbering,
@@ -146,7 +141,7 @@ test "a tangled list's arrows can be traced" {
   set_time_limit(120s)
   var drawn = 0
   for seed in 0..7_000 {
-    check_traceable(shorthand.list(tangles.make(seed)), 1 + seed % 5) catch _ { continue }
+    check_traceable(tangles.make(seed), 1 + seed % 5) catch _ { continue }
     drawn += 1
   }
 
@@ -160,5 +155,5 @@ test "so can arrows with long numbers and pages, and many arrows at one section"
     "section: A, 1 bar, page 88888; :|; section: B, 1 bar, pages 88888-99999; D.C.; D.C.",
     "A; D.C.; B; D.C.; C; D.C.; D; D.C.; E; D.C.; F; D.C.; G; D.C.; H; D.C.; cut: C; cut: A, pass 5",
   )
-  check_traceable(shorthand.list(directions), each(1..=5))
+  check_traceable(directions, each(1..=5))
 }

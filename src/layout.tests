@@ -1,5 +1,6 @@
+import ./samples { Columns }
+
 type Small = Int where 0 <= it < 14
-type Columns = Int where 1 <= it <= 5
 type Ends = List<(Small, Small)> where it.size <= 25
 
 // The area that a straight stretch of line takes up.

@@ -1,6 +1,5 @@
 import random
 import ./numbered
-import ./reader
 import ./shorthand
 import ./songs
 import ./tangles
@@ -27,8 +26,7 @@ fn check_listing(song: songs.Song) {
   }
 
   if song.note_before(none) is some(note) { expected.push(note) }
-  listed = reader.read(song.list())
-  lines = write(listed, route.plan(listed)).lines().map(line => line.words().list().join(" "))
+  lines = shorthand.written(song.list()).lines().map(line => line.words().list().join(" "))
   expect lines == expected + [song.summary()]
 }
 
@@ -40,9 +38,8 @@ test "the listing has each pass with its cue, each jump with its warning, each n
 }
 
 // The list as it's sung with no cuts, with the name of each mark that's obeyed.
-fn uncut_song(list: Str) -> songs.Song {
-  listed = reader.read(list)
-  way = route.plan(listed)
+fn uncut_song(directions: Str) -> songs.Song {
+  (listed, way) = shorthand.song_and_route(directions)
   var passes = way.sung.map(pass => songs.Pass {
     section: pass.section,
     number: pass.number,
@@ -63,14 +60,14 @@ fn uncut_song(list: Str) -> songs.Song {
     last_page: section.last_page,
   })
 
-  songs.Song { lines: list.lines().map(line => Text(line)), sections, passes }
+  songs.Song { lines: shorthand.list(directions).lines().map(line => Text(line)), sections, passes }
 }
 
 test "a tangled list is listed by the same rules, whichever of its passes are cut" {
   set_time_limit(120s)
   var rng = random.new(1), accepted = 0
   for seed in 0..5_000 {
-    song = uncut_song(shorthand.list(tangles.make(seed))) catch _ { continue }
+    song = uncut_song(tangles.make(seed)) catch _ { continue }
     accepted += 1
     for _ in 0..8 { check_listing(song.with_cuts(u32(rng.below(1 << 32)))) }
   }
@@ -86,7 +83,7 @@ test "so is each choice of cuts around a coda" {
     "A; To Coda; D.C. al Coda; Segno; B; D.C. al Coda; Coda; C; D.S.",  // Two returns share a coda.
     "A; ending 1; B; D.C.; ending 2; C; To Coda; D; D.C. al Coda with repeats; Coda; E",
   )
-  song = uncut_song(shorthand.list(directions))
+  song = uncut_song(directions)
   for bits in 0..(1 << song.passes.size) { check_listing(song.with_cuts(u32(bits))) }
 }
 
@@ -94,7 +91,7 @@ test "so is a tangled list that's cut by bar" {
   set_time_limit(120s)
   var rng = random.new(2), split = 0
   for seed in 0..5_000 {
-    song = uncut_song(shorthand.list(tangles.make(seed))) catch _ { continue }
+    song = uncut_song(tangles.make(seed)) catch _ { continue }
     for count in 1..=4 {
       cuts = List.filled_by(count, _ => {
         (start, length, flag) = (u16(rng.below(1000)), u8(rng.below(24)), rng.below(2) == 0)
@@ -117,10 +114,8 @@ test "so is a tangled list that's cut by bar" {
 test "and so is each stretch of bars around a coda, with a page turn in each section" {
   set_time_limit(120s)
   song = uncut_song(
-    shorthand.list(
-      "section: A, 2 bars, pages 1-2; Segno; section: B, 3 bars, pages 2-3; To Coda; "
-        + "section: C, 3 bars, pages 3-4; D.S. al Coda; Coda; section: D, 2 bars, pages 4-5; D.C."
-    )
+    "section: A, 2 bars, pages 1-2; Segno; section: B, 3 bars, pages 2-3; To Coda; "
+      + "section: C, 3 bars, pages 3-4; D.S. al Coda; Coda; section: D, 2 bars, pages 4-5; D.C."
   )
   bars = song.bars(song.passes)
   (page_pick, is_terse) = (u8(each(0, 1)), each(false, true))
@@ -152,12 +147,11 @@ test "a vamp's alike legs are folded, with just the passes that are sung and all
 
 test "and so is each choice of cuts in a vamp" {
   set_time_limit(120s)
-  song = uncut_song(shorthand.list(each("A; |:; B; :| 9 times; C", "A; B; :| 6 times")))
+  song = uncut_song(each("A; |:; B; :| 9 times; C", "A; B; :| 6 times"))
   for bits in 0..(1 << song.passes.size) { check_listing(song.with_cuts(u32(bits))) }
 }
 
 test "a note can't send control characters to the terminal" {
-  song = reader.read(shorthand.list("A; section: B\u{1b}, 1 bar, page 1; cut: B\u{1b}"))
-  text = write(song, route.plan(song))
+  text = shorthand.written("A; section: B\u{1b}, 1 bar, page 1; cut: B\u{1b}")
   expect text.contains("Leave out: B") and not text.contains("\u{1b}")
 }

@@ -1,6 +1,7 @@
 // These tests run the real main on a simulated machine.
 import random
 import server/scenarios { CommandResult, read_file, read_file_bytes, run_command, write_file }
+import ./samples { harbour_lights, hymn, line_breaks, morning_song }
 import ./shorthand
 
 const song = """
@@ -74,7 +75,6 @@ test "nor is another song's list, an unfinished one, or one that's piped in with
   })
 }
 
-const breaks: List<Text> = ["\n", "\r\n", "\r", "\u{b}", "\u{c}", "\u{85}", "\u{2028}", "\u{2029}"]
 const spaces: List<Text> = ["", "", " ", "\t ", "\u{a0}", "\u{2009}", "\u{3000}"]
 
 // None of these starts with "section:".
@@ -103,7 +103,7 @@ fn made_up_file(edit rng: random.Rng, has_section: Bool) -> List<u8> {
 
   var text = ""
   for at, line in lines {
-    if at > 0 { text.add(pick(edit rng, breaks)) }
+    if at > 0 { text.add(pick(edit rng, line_breaks)) }
     text.add(pick(edit rng, spaces) + line)
   }
 
@@ -148,10 +148,6 @@ test "files that can't be read or written" with scenarios {
       == CommandResult { exit_code: 1, stderr: "roadmap: the list isn't saved as UTF-8 text\n" }
   })
 }
-
-const harbour_lights: [u8] = embed "../examples/harbour-lights.txt"
-const hymn: [u8] = embed "../examples/hymn.txt"
-const morning_song: [u8] = embed "../examples/morning-song.txt"
 
 test "the examples" with scenarios {
   with_tool(() => {

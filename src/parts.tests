@@ -1,9 +1,8 @@
-import ./reader
 import ./shorthand
 
 // Each part's bars and pages, or else the refusal.
 fn shown(directions: Str) -> Text {
-  song = reader.read(shorthand.list(directions))
+  song = shorthand.parsed(directions)
   (all_parts, _) = split(song, passes.list(song)) catch refusal { return refusal.message() }
   all_parts.map(part => "{part.bars.label()} {part.pages()}").join(", ")
 }

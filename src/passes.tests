@@ -1,10 +1,9 @@
-import ./reader
 import ./shorthand
 
 // Each pass with its number, in brackets if it's cut, or else the reason for a refusal. One that's
 // partly cut has the bars that are left.
 fn shown(directions: Str) -> Text {
-  song = reader.read(shorthand.list(directions))
+  song = shorthand.parsed(directions)
   all = list(song) catch refusal { return refusal.reason }
   all
     .map(pass => {

@@ -1,14 +1,9 @@
 import ./numbered
-import ./reader
+import ./samples { Columns }
 import ./sheet { Point, Sheet, number, see }
-import ./shorthand
+import ./shorthand { drawn }
 import ./songs
 import ./vamps
-
-fn drawn(list: Str, max_columns: Count = 4) -> Text {
-  song = reader.read(list)
-  draw(song, route.plan(song), max_columns).svg
-}
 
 // The words of each text element in a piece of SVG.
 fn texts(svg: Str) -> List<Str> {
@@ -21,7 +16,7 @@ fn between(text: Str, before: Str, after: Str) -> Str {
 }
 
 fn card_texts(directions: Str) -> List<Text> {
-  svg = drawn(shorthand.list(directions))
+  svg = drawn(directions)
   see(svg).cards.map(card => card.words().join("|"))
 }
 
@@ -45,34 +40,34 @@ test "each part has a card, and its bars in the legs" {
     "A|b. 4–8|5 bars · p. 1|1st|1|2nd|Sing|D.S.",
     "B|b. 9–10|2 bars · p. 2|once|END",
   ]
-  expect texts(drawn(shorthand.list(directions))).has("D.S., then cut to A b. 4–8 (2nd) › B")
+  expect texts(drawn(directions)).has("D.S., then cut to A b. 4–8 (2nd) › B")
 }
 
 test "cards spread out for their cues, but only as far as the paper allows" {
-  list = shorthand.list("A; cue: Now the darkness gathers, stars begin to peep; B; C; D")
+  list = "A; cue: Now the darkness gathers, stars begin to peep; B; C; D"
   expect see(drawn(list, 1)).cards[0].words().has("Now the darkness gathers, stars begin to peep")
   expect number(between(drawn(list, 4), " width='", "mm")) <= 190
 }
 
 test "the title and the total are at the top" {
-  expect texts(drawn(shorthand.list("title: Rock & Roll; A; B; :|")))[..2]
+  expect texts(drawn("title: Rock & Roll; A; B; :|"))[..2]
     == ["Rock &amp; Roll", "6 bars, 1 jump, 1 backward page turn"]
 }
 
 test "the legs are spelled out under the map, with their bars" {
-  svg = drawn(shorthand.list("A; |:; B; :|; C; D; cut: C; cut: A"))
+  svg = drawn("A; |:; B; :|; C; D; cut: C; cut: A")
   expect texts(between(svg, "<g class='directions'", "Read on"))[..11] == [
     "2 bars", "START", "B (1st)", "Leave out: A",
     "2 bars", "1", "Repeat: B (2nd)",
     "4 bars", "2", "Cut to D", "Leave out: C",
   ]
-  turning = texts(drawn(shorthand.list("A; B; D.C.")))
+  turning = texts(drawn("A; B; D.C."))
   expect turning.has("D.C.: A (2nd) › B (2nd)") and turning.has("Turn back to page 1")
   expect turning.has("Total: 6 bars")
 }
 
 test "in a numbered list, the directions give each jump's bars and page, and each note's bars" {
-  svg = drawn(shorthand.list("section: A, bars 9-12, page 1; B; :|; C; D; cut: C"))
+  svg = drawn("section: A, bars 9-12, page 1; B; :|; C; D; cut: C")
   expect texts(between(svg, "<g class='directions'", "Total"))[..13] == [
     "6 bars",
     "START",
@@ -91,7 +86,7 @@ test "in a numbered list, the directions give each jump's bars and page, and eac
 }
 
 fn direction_texts(directions: Str) -> Text {
-  svg = drawn(shorthand.list(directions))
+  svg = drawn(directions)
   see(svg).directions.words().join("|").cut_text("|Total").0
 }
 
@@ -104,7 +99,7 @@ test "the directions say a vamp once, with the bars of all its legs" {
 }
 
 test "a wide badge stays clear of the edge and of its leg's words" {
-  seen = see(drawn(shorthand.list("A; :| 999 times; D.C. with repeats")))
+  seen = see(drawn("A; :| 999 times; D.C. with repeats"))
   badges = seen.directions.all("rect").map(badge => badge.area())
   expect seen.directions.of_class("badge").map(badge => badge.words)
     == ["START", "1–998", "999", "1000–1997"]
@@ -113,12 +108,12 @@ test "a wide badge stays clear of the edge and of its leg's words" {
 }
 
 test "the directions say which mark to ignore" {
-  svg = drawn(shorthand.list("A; Segno; B; To Coda; C; D.S. al Coda; Coda; D; cut: B, pass 2"))
+  svg = drawn("A; Segno; B; To Coda; C; D.S. al Coda; Coda; D; cut: B, pass 2")
   expect texts(svg).has("Ignore D.S. al Coda after C. Leave out: B (2nd)")
 }
 
 test "a Hebrew name doesn't carry the names after it from right to left" {
-  svg = drawn(shorthand.list("section: בית, 1 bar, page 1; section: גשר, 1 bar, page 1"))
+  svg = drawn("section: בית, 1 bar, page 1; section: גשר, 1 bar, page 1")
   expect texts(svg).has("בית\u{200e} › גשר\u{200e}")
 }
 
@@ -158,8 +153,6 @@ fn reads_on(seen: Sheet, card: Size) -> Bool {
     frame.right < x < frame.right + 10 and frame.top < y < frame.bottom
   })
 }
-
-type Columns = Int where 1 <= it <= 6
 
 test "following the drawn arrows gives the sung order, the total and each backward turn" (
   sketch: songs.Sketch,
@@ -333,7 +326,7 @@ test "in any script, each name and each pass in the directions comes to the righ
 ) {
   letters = leftward.char_list()
   letter = letters[Int(pick) % letters.size]
-  var song = reader.read(numbered.either_way(sketch, numbering).list())
+  var song = shorthand.parsed(numbered.either_way(sketch, numbering).list())
   way = route.plan(song)
   for index, edit section in song.sections {
     section.name = if is_number_first { "{index} {letter}" } else { "Part {letter} {index}" }

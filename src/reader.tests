@@ -1,3 +1,4 @@
+import ./samples { line_breaks }
 import ./songs
 
 fn refusal(list: Str) -> Text {
@@ -32,9 +33,6 @@ test "a mark isn't swallowed by the note or the cue on the line above" {
   expect read("section: A, 1 bar, page 1\n{above}:|").items.size == 2
 }
 
-// Unicode's mandatory line breaks.
-const breaks: List<Text> = ["\n", "\r\n", "\r", "\u{b}", "\u{c}", "\u{85}", "\u{2028}", "\u{2029}"]
-
 test "a list reads the same, with the same line numbers, however each of its lines ends" (
   sketch: songs.Sketch,
   picks: [u8; 7],
@@ -43,7 +41,7 @@ test "a list reads the same, with the same line numbers, however each of its lin
   for line in songs.compose(sketch).lines { lines += ["# A note", line] }
   var mixed = ""
   for at, line in lines {
-    mixed.add(line + breaks[Int(picks[at % picks.size]) % breaks.size])
+    mixed.add(line + line_breaks[Int(picks[at % picks.size]) % line_breaks.size])
   }
 
   expect read(mixed) == read(lines.join("\n"))

@@ -1,10 +1,7 @@
 import ./model
-import ./reader
-import ./shorthand
+import ./shorthand { planned }
 import ./songs
 import ./tangles
-
-fn planned(directions: Str) -> Route { plan(reader.read(shorthand.list(directions))) }
 
 fn jumps(directions: Str) -> List<Text> {
   planned(directions).jumps.map(jump => {
@@ -69,7 +66,7 @@ test "any total that's printed can be copied into the list" (number: Count) {
 
 test "a made-up song is sung in the order that its form gives" (sketch: songs.Sketch) {
   song = songs.compose(sketch)
-  way = plan(reader.read(song.list()))
+  way = planned(song.list())
   sung = song.sung()
   expect way.sung.map(pass => (pass.section, pass.number))
     == sung.map(pass => (pass.section, pass.number))
@@ -93,7 +90,7 @@ fn is_each_repeat_closed(song: Score) -> Bool {
 // Checks that the list is sung as the model sings it, or else that the refusal names one of the
 // model's faults, by both its mark and its reason. Returns none if it's refused.
 fn planned_as_modeled(directions: Str) -> Route? {
-  song = reader.read(shorthand.list(directions))
+  song = shorthand.parsed(directions)
   var order = List<Size>(), faults = List<model.Fault>()
   { order = model.sing(song.items.map(item => item.symbol)) } catch found { faults = found.list }
   way = plan(song) catch refusal {
@@ -148,7 +145,7 @@ test "any four marks are refused by the mark at fault, or else make a sound rout
       accepted += 1
 
       // The coda is never sung until its jump has been taken.
-      items = reader.read(shorthand.list(directions)).items
+      items = shorthand.parsed(directions).items
       if items.find_where(item => item.symbol is :coda(_)) is some(at) {
         coda = items[..at].count(item => item.symbol is :section(_))
         first = way.sung.find_where(pass => pass.section == coda)
@@ -192,7 +189,7 @@ test "tangled lists are refused by the mark at fault, or else keep each coda for
     way = planned_as_modeled(directions) else continue
     accepted += 1
     if directions.count("; Coda") > 1 { with_two_codas += 1 }
-    if is_coda_too_soon(reader.read(shorthand.list(directions)), way) {
+    if is_coda_too_soon(shorthand.parsed(directions), way) {
       panic("{directions} sings a coda before its return")
     }
 
@@ -210,7 +207,7 @@ test "tangled lists are refused by the mark at fault, or else keep each coda for
 fn lands_as_named(song: Score, way: Route, jump: Jump) -> Bool {
   name = jump.reason()
   place = name.trim_suffix(", then cut").strip_prefix("To ") else return true
-  named = reader.read(shorthand.list("{place}; A")).items[0].symbol
+  named = shorthand.parsed("{place}; A").items[0].symbol
   symbols = song.items.map(item => item.symbol)
   landing = symbols.find(:section(way.parts[jump.to].section)) else panic("it's in the list")
   symbols[..landing].last_where(symbol => symbol == named or symbol is :section(_)) == named
@@ -224,8 +221,7 @@ test "in a tangled list, with or without a cut, a jump To an ending or a Coda la
     whole = planned(directions) catch _ { continue }
     cuts = whole.sung.map(pass => "cut: {Char(u8(Int('A') + pass.section))}, pass {pass.number}")
     for cut in [""] + cuts {
-      song = reader.read(shorthand.list("{directions}; {cut}"))
-      way = plan(song)
+      (song, way) = shorthand.song_and_route("{directions}; {cut}")
       named += way.jumps.count(jump => jump.reason().starts_with("To "))
       if way.jumps.first_where(jump => not lands_as_named(song, way, jump)) is some(jump) {
         panic("in {directions}; {cut}, \"{jump.reason()}\" lands somewhere else")

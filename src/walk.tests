@@ -4,7 +4,7 @@ import ./songs
 
 // The sections in the order that they're reached, or else the refusal.
 fn order(directions: Str) -> Text {
-  song = reader.read(shorthand.list(directions))
+  song = shorthand.parsed(directions)
   trail = follow(song.items) catch refusal { return refusal.message() }
   var names = List<Text>()
   for item in trail {
