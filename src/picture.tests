@@ -1,3 +1,4 @@
+// These tests read the finished SVG as a singer would, from its shapes and words alone.
 import ./numbered
 import ./samples { Columns }
 import ./sheet { Point, Sheet, number, see }
@@ -5,20 +6,14 @@ import ./shorthand { drawn }
 import ./songs
 import ./vamps
 
-// The words of each text element in a piece of SVG.
-fn texts(svg: Str) -> List<Str> {
-  svg.split_text("<text ").list()[1..].map(element => between(element, ">", "<"))
+fn card_texts(list: Str) -> List<Text> {
+  see(drawn(list)).cards.map(card => card.words().join("|"))
 }
 
-fn between(text: Str, before: Str, after: Str) -> Str {
-  rest = text.cut_text(before).1 else panic("there's no {before}")
-  rest.cut_text(after).0
-}
+fn direction_texts(list: Str) -> List<Text> { see(drawn(list)).directions.words() }
 
-fn card_texts(directions: Str) -> List<Text> {
-  svg = drawn(directions)
-  see(svg).cards.map(card => card.words().join("|"))
-}
+// The directions as far as their total.
+fn leg_texts(list: Str) -> Text { direction_texts(list).join("|").cut_text("|Total").0 }
 
 test "a card has its marks, its name, and each pass with its cue and the jump that follows it" {
   expect card_texts("A; cue 2: Again; To Coda; B; D.C. al Coda; Coda; C; cut: B") == [
@@ -40,60 +35,40 @@ test "each part has a card, and its bars in the legs" {
     "A|b. 4–8|5 bars · p. 1|1st|1|2nd|Sing|D.S.",
     "B|b. 9–10|2 bars · p. 2|once|END",
   ]
-  expect texts(drawn(directions)).has("D.S., then cut to A b. 4–8 (2nd) › B")
+  expect direction_texts(directions).has("D.S., then cut to A b. 4–8 (2nd) › B")
 }
 
 test "cards spread out for their cues, but only as far as the paper allows" {
   list = "A; cue: Now the darkness gathers, stars begin to peep; B; C; D"
   expect see(drawn(list, 1)).cards[0].words().has("Now the darkness gathers, stars begin to peep")
-  expect number(between(drawn(list, 4), " width='", "mm")) <= 190
+  expect see(drawn(list, 4)).millimeters("width") <= 190
 }
 
 test "the title and the total are at the top" {
-  expect texts(drawn("title: Rock & Roll; A; B; :|"))[..2]
+  expect see(drawn("title: Rock & Roll; A; B; :|")).rest.words()
     == ["Rock &amp; Roll", "6 bars, 1 jump, 1 backward page turn"]
 }
 
 test "the legs are spelled out under the map, with their bars" {
-  svg = drawn("A; |:; B; :|; C; D; cut: C; cut: A")
-  expect texts(between(svg, "<g class='directions'", "Read on"))[..11] == [
-    "2 bars", "START", "B (1st)", "Leave out: A",
-    "2 bars", "1", "Repeat: B (2nd)",
-    "4 bars", "2", "Cut to D", "Leave out: C",
-  ]
-  turning = texts(drawn("A; B; D.C."))
+  list = "A; |:; B; :|; C; D; cut: C; cut: A"
+  expect leg_texts(list)
+    == "START|B (1st)|2 bars|Leave out: A|1|Repeat: B (2nd)|2 bars|2|Cut to D|4 bars|Leave out: C"
+  turning = direction_texts("A; B; D.C.")
   expect turning.has("D.C.: A (2nd) › B (2nd)") and turning.has("Turn back to page 1")
   expect turning.has("Total: 6 bars")
 }
 
 test "in a numbered list, the directions give each jump's bars and page, and each note's bars" {
-  svg = drawn("section: A, bars 9-12, page 1; B; :|; C; D; cut: C")
-  expect texts(between(svg, "<g class='directions'", "Total"))[..13] == [
-    "6 bars",
-    "START",
-    "A (1st) › B (1st)",
-    "6 bars",
-    "1",
-    "Repeat: A (2nd) › B (2nd)",
-    "after bar 14 go to bar 9",
-    "Turn back to page 1",
-    "4 bars",
-    "2",
-    "Cut to D",
-    "after bar 14 go to bar 18, page 4",
-    "Leave out: C b. 15–17",
-  ]
-}
-
-fn direction_texts(directions: Str) -> Text {
-  svg = drawn(directions)
-  see(svg).directions.words().join("|").cut_text("|Total").0
+  expect leg_texts("section: A, bars 9-12, page 1; B; :|; C; D; cut: C")
+    == "START|A (1st) › B (1st)|6 bars"
+      + "|1|Repeat: A (2nd) › B (2nd)|6 bars|after bar 14 go to bar 9|Turn back to page 1"
+      + "|2|Cut to D|4 bars|after bar 14 go to bar 18, page 4|Leave out: C b. 15–17"
 }
 
 test "the directions say a vamp once, with the bars of all its legs" {
-  expect direction_texts("|:; section: Vamp, 2 bars, page 3; :| 8 times; D")
+  expect leg_texts("|:; section: Vamp, 2 bars, page 3; :| 8 times; D")
     == "START|Vamp (1st)|2 bars|1–6|Repeat: Vamp (2nd–7th)|12 bars|7|Repeat: Vamp (8th) › D|6 bars"
-  expect direction_texts("section: A, bars 1-4, page 1; B; :| 12 times")
+  expect leg_texts("section: A, bars 1-4, page 1; B; :| 12 times")
     == "START|A (1st) › B (1st)|6 bars|1–11|Repeat: A (2nd–12th) › B (2nd–12th)|66 bars"
       + "|after bar 6 go to bar 1|Turn back to page 1"
 }
@@ -108,16 +83,14 @@ test "a wide badge stays clear of the edge and of its leg's words" {
 }
 
 test "the directions say which mark to ignore" {
-  svg = drawn("A; Segno; B; To Coda; C; D.S. al Coda; Coda; D; cut: B, pass 2")
-  expect texts(svg).has("Ignore D.S. al Coda after C. Leave out: B (2nd)")
+  texts = direction_texts("A; Segno; B; To Coda; C; D.S. al Coda; Coda; D; cut: B, pass 2")
+  expect texts.has("Ignore D.S. al Coda after C. Leave out: B (2nd)")
 }
 
 test "a Hebrew name doesn't carry the names after it from right to left" {
-  svg = drawn("section: בית, 1 bar, page 1; section: גשר, 1 bar, page 1")
-  expect texts(svg).has("בית\u{200e} › גשר\u{200e}")
+  texts = direction_texts("section: בית, 1 bar, page 1; section: גשר, 1 bar, page 1")
+  expect texts.has("בית\u{200e} › גשר\u{200e}")
 }
-
-// What follows reads the finished SVG as a singer would, from its shapes and words alone.
 
 data SeenArrow { from: Size, to: Size, warning: Text?, is_dashed: Bool }
 
@@ -161,8 +134,7 @@ test "following the drawn arrows gives the sung order, the total and each backwa
 ) {
   song = numbered.either_way(sketch, numbering)
   legs = song.legs()
-  svg = drawn(song.list(), columns)
-  seen = see(svg)
+  seen = see(drawn(song.list(), columns))
   by_number = see_arrows(seen)
   expect seen.cards.map(card => card.of_class("section")[0].words)
     == song.sections.map(section => section.name)
@@ -193,7 +165,7 @@ test "following the drawn arrows gives the sung order, the total and each backwa
 
   expect order == song.sung().map(pass => pass.section)
   expect bars == song.bars(song.sung())
-  expect texts(svg)[0] == song.summary()
+  expect seen.rest.words() == [song.summary()]
 }
 
 test "the whole map is on one sheet, in its own shape and no smaller than it has to be" (
@@ -211,7 +183,7 @@ test "the whole map is on one sheet, in its own shape and no smaller than it has
 
   scale = min(0.24, min(200.0 / F64(page.right), 250.0 / F64(page.bottom)))
   for (side, units, limit) in [("width", page.right, 200), ("height", page.bottom, 250)] {
-    length = number((root.get(side) else panic("there's no {side}")).trim_suffix("mm"))
+    length = seen.millimeters(side)
     expect 1 <= length <= limit and (F64(length) - F64(units) * scale).abs() < 1.0
   }
 }

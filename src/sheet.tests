@@ -117,3 +117,9 @@ pub fn see(svg: Str) -> Sheet {
 pub fn Sheet.card_at(self, point: Point) -> Size {
   @cards.find_where(card => card.frame().holds(point)) else panic("an arrow ends in midair")
 }
+
+// The printed "width" or "height".
+pub fn Sheet.millimeters(self, side: Str) -> Int {
+  length = @rest.all("svg")[0].get(side) else panic("there's no {side}")
+  number(length.strip_suffix("mm") else panic("{length} isn't in millimeters"))
+}
