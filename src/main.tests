@@ -1,16 +1,27 @@
-// These tests run the real main on a simulated machine.
-import random
-import server/scenarios { CommandResult, read_file, read_file_bytes, run_command, write_file }
-import ./samples { harbour_lights, hymn, line_breaks, morning_song }
+// The command's options, its input and output, and the examples. The tests of other subjects run
+// the command by the helpers at the top.
+import server/scenarios { CommandResult, read_file, run_command, write_file }
+import ./samples { evening, harbour_lights, hymn, morning_song }
 import ./shorthand
 
-const song = """
-  title: Evening
-  section: Verse, 16 bars, pages 1-2
-    cue 2: Now the darkness gathers
-  :|
-  section: Amen, 1 bar, page 2
-  """
+// Runs the scene on a simulated machine that has the real command, and a list in the file "song".
+pub fn with_tool(scene: fn()) {
+  scenarios.run(main, autostart: false, files: [("song", evening)], scene)
+}
+
+// What `--text` prints for a list in shorthand, which has to be accepted.
+pub fn listed(directions: Str) -> Text {
+  ran = run_command("--text", input: shorthand.list(directions))
+  expect ran.exit_code == 0 and ran.stderr == ""
+  ran.stdout
+}
+
+// The message for a list in shorthand, which has to be refused.
+pub fn refused_with(directions: Str) -> Text {
+  ran = run_command("--text", input: shorthand.list(directions))
+  expect ran.exit_code == 1 and ran.stdout == ""
+  ran.stderr.trim_prefix("roadmap: ").trim_end()
+}
 
 const order = """
   Evening
@@ -22,14 +33,10 @@ const order = """
 
   """
 
-fn with_tool(scene: fn()) {
-  scenarios.run(main, autostart: false, files: [("song", song)], scene)
-}
-
 test "prints or saves the order, from a file or standard input" with scenarios {
   with_tool(() => {
     expect run_command("song --text") == CommandResult { stdout: order }
-    expect run_command("--text", input: song) == CommandResult { stdout: order }
+    expect run_command("--text", input: evening) == CommandResult { stdout: order }
     expect run_command("song --text -o saved") == CommandResult {}
     expect read_file("saved") == order
   })
@@ -41,100 +48,6 @@ test "draws an SVG, in as many columns as it's allowed" with scenarios {
     expect wide.starts_with("<svg ") and wide.ends_with("</svg>\n")
     expect run_command("song --columns 1").stdout != wide
     expect run_command("song --columns 0").exit_code == 2
-  })
-}
-
-test "a refused list leaves the saved file alone" with scenarios {
-  with_tool(() => {
-    write_file("saved", "last week's")
-    expect run_command("-o saved", input: "title: Silence")
-      == CommandResult { exit_code: 1, stderr: "roadmap: the list has no sections\n" }
-    expect read_file("saved") == "last week's"
-  })
-}
-
-test "the list is never overwritten" with scenarios {
-  with_tool(() => {
-    expect run_command("song -o ./song").exit_code == 2
-    expect run_command("-o song", input: song).exit_code == 2
-    expect read_file("song") == song
-  })
-}
-
-test "nor is another song's list, an unfinished one, or one that's piped in with a line added"
-    with scenarios {
-  draft = "# not finished\r\n  Section: Verse, eight bars\r\n"
-  command = each("-o song grace", "-o song", "--text -o draft")
-  with_tool(() => {
-    write_file("grace", "title: Grace\nsection: Amen, 2 bars, page 1\n")
-    write_file("draft", draft)
-    ran = run_command(command, input: "{song}\ncut: Amen")
-    expect read_file("song") == song and read_file("draft") == draft
-    expect ran.exit_code == 2 and ran.stdout == ""
-    expect ran.stderr.contains("--out would overwrite a list")
-  })
-}
-
-const spaces: List<Text> = ["", "", " ", "\t ", "\u{a0}", "\u{2009}", "\u{3000}"]
-
-// None of these starts with "section:".
-const other_lines: List<Text> = [
-  "",
-  "title: Été",
-  "section",
-  "sections: 2",
-  "section 2: Verse",
-  "sec tion: Verse",
-  "# section: Verse, 8 bars, page 1",
-  "cue: section: Verse",
-  "    Section  1st  8 bars  p. 1  Altos: hum",
-]
-
-fn pick(edit rng: random.Rng, choices: [Text]) -> Text { choices[rng.below(choices.size)] }
-
-// A file as some editor might save it.
-fn made_up_file(edit rng: random.Rng, has_section: Bool) -> List<u8> {
-  var lines = List.filled_by(rng.below(4), _ => pick(edit rng, other_lines))
-  if has_section {
-    heading = pick(edit rng, ["section", "Section", "SECTION"]) + pick(edit rng, spaces)
-    value = pick(edit rng, ["", " Verse, 8 bars, page 1", "Été, eight bars"])
-    lines.insert(rng.below(lines.size + 1), "{heading}:{value}")
-  }
-
-  var text = ""
-  for at, line in lines {
-    if at > 0 { text.add(pick(edit rng, line_breaks)) }
-    text.add(pick(edit rng, spaces) + line)
-  }
-
-  units = "\u{feff}{text}".to_utf16()
-  utf8 = concat([pick(edit rng, ["", "\u{feff}"]), text])
-  match rng.below(6) {
-    0 => units.flat_map(unit => concat([unit.le_bytes()]))
-    1 => units.flat_map(unit => concat([unit.be_bytes()]))
-    2 | 3 => utf8.replace("é", [0xe9])  // as in Latin-1
-    else => utf8
-  }
-}
-
-test "a file is kept if any line starts a section, however it's typed, and else it's replaced"
-    with scenarios {
-  with_tool(() => {
-    var rng = random.new(1)
-    for _ in 0..400 {
-      has_section = rng.below(2) == 0
-      file = made_up_file(edit rng, has_section)
-      command = pick(edit rng, ["song", "song --text"])
-      write_file("saved", file)
-      ran = run_command("{command} -o saved")
-      if has_section {
-        expect ran.exit_code == 2 and ran.stderr.contains("overwrite")
-        expect read_file_bytes("saved") == file
-      } else {
-        expect ran == CommandResult {}
-        expect read_file("saved") == run_command(command).stdout
-      }
-    }
   })
 }
 
@@ -199,12 +112,6 @@ test "the examples' directions say where each cut leads to" with scenarios {
     write_file("hymn", hymn)
     expect run_command("hymn").stdout.contains(">Repeat, then cut to Verse (5th) › Amen<")
   })
-}
-
-fn listed(directions: Str) -> Text {
-  ran = run_command("--text", input: shorthand.list(directions))
-  expect ran.exit_code == 0 and ran.stderr == ""
-  ran.stdout
 }
 
 const da_capo = "section: A, 2 bars, page 1; To Coda; section: B, 3 bars, page 2; D.C. al Coda; "
@@ -643,40 +550,6 @@ test "a folded leg names no pass that's cut, and keeps every note" with scenario
   })
 }
 
-fn refused_with(directions: Str) -> Text {
-  ran = run_command("--text", input: shorthand.list(directions))
-  expect ran.exit_code == 1 and ran.stdout == ""
-  ran.stderr.trim_prefix("roadmap: ").trim_end()
-}
-
-test "a gap in the bar numbers is refused by its line" with scenarios {
-  with_tool(() => {
-    expect refused_with("section: Intro, bars 1-4, page 1; section: Verse, bars 6-20, page 1")
-      == `line 2, "section: Verse, bars 6-20, page 1": `
-        + "it has to start just after bar 4, where Intro ends"
-  })
-}
-
-test "a last ending with two numbers is told that it needs just one" with scenarios {
-  with_tool(() => {
-    expect refused_with("|:; A; ending 1,3; B; :|; ending 2,4; C")
-      == `line 6, "ending 2,4": the last ending needs just one number, the highest`
-  })
-}
-
-test "a cut by bar is refused if it lacks a page start or a pass" with scenarios {
-  with_tool(() => {
-    expect refused_with(
-      "section: Intro, bars 1-4, page 1; section: Verse, 16 bars, pages 1-2; cut: bars 9-12"
-    )
-      == `line 2, "section: Verse, 16 bars, pages 1-2": a cut splits it, `
-        + `so add "page 2 starts at bar N" under it, with the bar for N`
-    expect refused_with(
-      "|:; section: Verse, bars 1-8, page 1; :|; section: Amen, 2 bars, page 1; cut: bars 7-9, pass 2"
-    ) == `line 5, "cut: bars 7-9, pass 2": bar 9 has only 1 pass`
-  })
-}
-
 test "a total may have its comma" with scenarios {
   with_tool(() => {
     expect listed("section: A, 2 bars, page 1; :| 600 times; total: 1,200 bars") == """
@@ -686,37 +559,6 @@ test "a total may have its comma" with scenarios {
       1,200 bars, 599 jumps, 0 backward page turns
 
       """
-  })
-}
-
-test "a large map is shrunk to fit, with a warning if that's by more than a quarter"
-    with scenarios {
-  warning = "roadmap: warning: the map was shrunk to fit one sheet, and may be hard to read\n"
-  (directions, columns, size, stderr) = each(
-    ("A; B; C; D", 4, "width='186mm' height='48mm'", ""),
-    ("A; Segno; B; Segno 2; C; D; D.C.; D.S.; D.S. 2", 4, "width='200mm' height='106mm'", ""),
-    ("A; :| 31 times", 4, "width='105mm' height='215mm'", ""),
-    ("A; :| 55 times", 4, "width='79mm' height='250mm'", ""),
-    ("A; :| 56 times", 4, "width='78mm' height='250mm'", warning),
-    ("A; B; C; D; E; F; G; H", 8, "width='200mm' height='26mm'", warning),
-  )
-  with_tool(() => {
-    write_file("list", shorthand.list(directions))
-    expect run_command("list --columns {columns} -o saved") == CommandResult { stderr }
-    stdout = read_file("saved") else panic("the map isn't saved")
-    expect stdout.contains(size)
-    expect run_command("list --columns {columns}") == CommandResult { stdout, stderr }
-    expect run_command("list --columns {columns} --text").stderr == ""
-  })
-}
-
-test "a tall map leaves room for a browser's margins on Letter" with scenarios {
-  directions = "section: Intro, bars 1-4, page 1; |:; section: Vamp, 8 bars, page 1; :| 6 times; "
-    + "section: Amen, 2 bars, page 1; cut: bars 7-8"
-  with_tool(() => {
-    ran = run_command("", input: shorthand.list(directions))
-    expect ran.stdout.lines()[1].trim() == "width='128mm' height='250mm'"
-    expect ran.exit_code == 0 and ran.stderr == ""
   })
 }
 

@@ -57,13 +57,3 @@ spec fn is_near(mm: Int, numerator: Int, denominator: Int) -> Bool {
 fn Scale.measure(self, length: Count, rounding: Round) -> Int {
   max(1, length.mul_div(@mm, @units, rounding) else panic("a side fits the sheet"))
 }
-
-test "the edges of the sheet, and of what's easy to read" {
-  expect fit(833, 1041) == Fit { width_mm: 200, height_mm: 250, is_hard_to_read: false }
-  expect fit(1111, 500) == Fit { width_mm: 200, height_mm: 90, is_hard_to_read: false }
-  expect fit(1112, 500) == Fit { width_mm: 200, height_mm: 90, is_hard_to_read: true }
-  expect fit(1000, 1388) == Fit { width_mm: 180, height_mm: 250, is_hard_to_read: false }
-  expect fit(1000, 1389) == Fit { width_mm: 180, height_mm: 250, is_hard_to_read: true }
-  expect fit(400, 1_000_000) == Fit { width_mm: 1, height_mm: 250, is_hard_to_read: true }
-  expect fit(1_000_000, 200) == Fit { width_mm: 200, height_mm: 1, is_hard_to_read: true }
-}

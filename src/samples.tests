@@ -1,5 +1,13 @@
 // Inputs that several test files use.
 
+pub const evening = """
+  title: Evening
+  section: Verse, 16 bars, pages 1-2
+    cue 2: Now the darkness gathers
+  :|
+  section: Amen, 1 bar, page 2
+  """
+
 pub const harbour_lights: [u8] = embed "../examples/harbour-lights.txt"
 pub const hymn: [u8] = embed "../examples/hymn.txt"
 pub const morning_song: [u8] = embed "../examples/morning-song.txt"
