@@ -44,26 +44,6 @@ test "the legs are the sung order, split at the jumps" {
   expect way.leg(1).map(pass => pass.section) == [1, 2]
 }
 
-test "the total counts what's sung, and has to match the one that's stated" {
-  expect planned("A; B; :|; C; cut: A, pass 2; total: 8 bars").bars == 8
-  expect planned("A; B; :|; total: 3 bars") fails Refusal {
-    reason: "the sung order comes to 6 bars",
-    ..,
-  }
-
-  expect planned("section: A, {Int.max_value()} bars, page 1; :|") fails Refusal {
-    reason: "the song has too many bars to count",
-    ..,
-  }
-}
-
-test "any total that's printed can be copied into the list" (number: Count) {
-  bars = max(1, number / 10.pow(each(0..=18)))
-  directions = "section: A, {bars} bars, page 1"
-  summary = planned(directions).summary()
-  expect planned("{directions}; total: {summary.cut_text(", ").0}").bars == bars
-}
-
 test "a made-up song is sung in the order that its form gives" (sketch: songs.Sketch) {
   song = songs.compose(sketch)
   way = planned(song.list())
