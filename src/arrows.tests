@@ -148,7 +148,7 @@ test "a tangled list's arrows can be traced" {
   expect drawn > 1_000
 }
 
-test "so can arrows with long numbers and pages, and many arrows at one section" {
+test "arrows can be traced if they have long numbers and pages, or many meet at one card" {
   directions = each(
     "A; :| 999 times; B; D.C. with repeats",
     "A; ending 1, 3, 5, 7, 9; B; :|; ending 2, 4, 6, 8, 10; C; :|; ending 11; D; D.C. with repeats",

@@ -80,7 +80,7 @@ test "a jump that skips its ending is just a cut, and its leg folds by that name
   })
 }
 
-test "so is a jump that skips its coda" with scenarios {
+test "a jump that skips its coda is just a cut" with scenarios {
   codas = "Segno; section: A, bars 1-2, page 1; To Coda; section: B, 3 bars, page 2; To Coda 2; "
     + "section: C, 4 bars, page 3; D.S. al Coda; Coda; section: D, 5 bars, page 4; "
     + "D.S. al Coda 2; Coda 2; section: E, 6 bars, page 5"

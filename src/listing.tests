@@ -63,7 +63,7 @@ fn uncut_song(directions: Str) -> songs.Song {
   songs.Song { lines: shorthand.list(directions).lines().map(line => Text(line)), sections, passes }
 }
 
-test "a tangled list is listed by the same rules, whichever of its passes are cut" {
+test "a tangled list is listed as the model says, whichever of its passes are cut" {
   set_time_limit(120s)
   var rng = random.new(1), accepted = 0
   for seed in 0..5_000 {
@@ -75,7 +75,7 @@ test "a tangled list is listed by the same rules, whichever of its passes are cu
   expect accepted > 700
 }
 
-test "so is each choice of cuts around a coda" {
+test "each choice of cuts around a coda is listed as the model says" {
   set_time_limit(120s)
   directions = each(
     "A; Segno; B; To Coda; C; D.S. al Coda; Coda; D; D.C.",
@@ -87,7 +87,7 @@ test "so is each choice of cuts around a coda" {
   for bits in 0..(1 << song.passes.size) { check_listing(song.with_cuts(u32(bits))) }
 }
 
-test "so is a tangled list that's cut by bar" {
+test "a tangled list that's cut by bar is listed as the model says" {
   set_time_limit(120s)
   var rng = random.new(2), split = 0
   for seed in 0..5_000 {
@@ -111,7 +111,7 @@ test "so is a tangled list that's cut by bar" {
   expect split > 2_000
 }
 
-test "and so is each stretch of bars around a coda, with a page turn in each section" {
+test "each stretch of bars that's cut around a coda and over page turns is listed as the model says" {
   set_time_limit(120s)
   song = uncut_song(
     "section: A, 2 bars, pages 1-2; Segno; section: B, 3 bars, pages 2-3; To Coda; "
@@ -145,7 +145,7 @@ test "a vamp's alike legs are folded, with just the passes that are sung and all
   expect folded > 1_000 and with_gaps > 100
 }
 
-test "and so is each choice of cuts in a vamp" {
+test "each choice of cuts in a vamp is folded and listed as the model says" {
   set_time_limit(120s)
   song = uncut_song(each("A; |:; B; :| 9 times; C", "A; B; :| 6 times"))
   for bits in 0..(1 << song.passes.size) { check_listing(song.with_cuts(u32(bits))) }

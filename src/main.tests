@@ -51,7 +51,8 @@ test "draws an SVG, in as many columns as it's allowed" with scenarios {
   })
 }
 
-test "files that can't be read or written" with scenarios {
+test "a missing list, a list that isn't UTF-8 and a failed save each have their own exit code"
+    with scenarios {
   with_tool(() => {
     expect run_command("x")
       == CommandResult { exit_code: 2, stderr: "roadmap: \"x\": no such file or folder\n" }
@@ -62,7 +63,7 @@ test "files that can't be read or written" with scenarios {
   })
 }
 
-test "the examples" with scenarios {
+test "the examples Harbour Lights and the hymn are listed in their sung order" with scenarios {
   with_tool(() => {
     write_file("harbour", harbour_lights)
     expect run_command("harbour --text").stdout == """

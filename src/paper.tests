@@ -2,7 +2,7 @@ import server/scenarios { CommandResult, read_file, run_command, write_file }
 import ./main { with_tool }
 import ./shorthand
 
-test "the edges of the sheet, and of what's easy to read" {
+test "a map of any shape fits the sheet, and is hard to read just below three quarters" {
   expect fit(833, 1041) == Fit { width_mm: 200, height_mm: 250, is_hard_to_read: false }
   expect fit(1111, 500) == Fit { width_mm: 200, height_mm: 90, is_hard_to_read: false }
   expect fit(1112, 500) == Fit { width_mm: 200, height_mm: 90, is_hard_to_read: true }

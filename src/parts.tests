@@ -40,7 +40,7 @@ test "a section can be split at the largest bar and page" {
   expect shown("section: A, bars 1-8, pages 1-{last}; cut: bar 8").contains("page 2 starts at bar")
 }
 
-test "ordinals" {
+test "an ordinal has the right suffix, in the teens too" {
   expect [1, 2, 3, 4, 11, 12, 21, 113]
       .map(n => Pass { section: 0, part: 0, number: n }.ordinal())
       .join(" ")

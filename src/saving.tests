@@ -55,7 +55,7 @@ test "a refused list leaves the saved file alone" with scenarios {
   })
 }
 
-test "the list is never overwritten" with scenarios {
+test "saving never overwrites the list that was read" with scenarios {
   with_tool(() => {
     expect run_command("song -o ./song").exit_code == 2
     expect run_command("-o song", input: evening).exit_code == 2
@@ -63,7 +63,7 @@ test "the list is never overwritten" with scenarios {
   })
 }
 
-test "nor is another song's list, an unfinished one, or one that's piped in with a line added"
+test "saving never overwrites another song's list, a draft, or a list piped in with a line added"
     with scenarios {
   draft = "# not finished\r\n  Section: Verse, eight bars\r\n"
   command = each("-o song grace", "-o song", "--text -o draft")

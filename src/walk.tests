@@ -14,7 +14,7 @@ fn order(directions: Str) -> Text {
   names.join("")
 }
 
-test "repeats" {
+test "a repeat goes back to its start or the top, and is sung as many times as it says" {
   expect order("A; B") == "AB"
   expect order("A; |:; B; C; :|; D") == "ABCBCD"
   expect order("A; B; :|; C") == "ABABC"
@@ -22,7 +22,7 @@ test "repeats" {
   expect order("|:; A; :| 1 times") == "A"
 }
 
-test "endings" {
+test "each time round takes the ending that has its number" {
   expect order("|:; A; ending 1; B; :|; ending 2; C; D") == "ABACD"
   expect order("A; ending 1-2; B; C; :| 3 times; ending 3; D") == "ABCABCAD"
   expect order("|:; A; ending 1, 3; B; :|; ending 2; C; :|; ending 4; D") == "ABACABAD"
@@ -97,7 +97,7 @@ test "however endings share four times round, a refusal asks for what the list r
   }
 }
 
-test "returns" {
+test "a return goes back once, and then reads on, stops at its Fine or jumps to its coda" {
   expect order("A; B; D.C.; C") == "ABABC"
   expect order("A; Segno; B; D.S.") == "ABB"
   expect order("A; Fine; B; D.C. al Fine") == "ABA"
