@@ -173,3 +173,31 @@ test "a second ending's bars are in their first pass, and a stretch can run into
     expect refused_with("{list}; cut: bars 7-12, pass 2").ends_with("bar 9 has only 1 pass")
   })
 }
+
+test "a stretch into the second ending makes one cut, and the first ending is still sung"
+    with scenarios {
+  list = """
+    |:
+    section: Verse, bars 1-8, page 1
+    ending 1
+    section: First, 2 bars, page 1
+    :|
+    ending 2
+    section: Second, 4 bars, page 2
+    cut: bar 7, pass 2, through bar 12
+    """
+  with_tool(() => {
+    expect listed(list) == """
+          Verse   1st  6 bars  b. 1–6    p. 1
+          Verse   1st  2 bars  b. 7–8    p. 1
+          First   1st  2 bars  b. 9–10   p. 1
+      (1) Repeat - after bar 10 go to bar 1, page 1
+          Verse   2nd  6 bars  b. 1–6    p. 1
+      (2) Cut - after bar 6 go to bar 13, page 2
+      Leave out: Verse b. 7–8 (2nd), Second b. 11–12
+          Second  1st  2 bars  b. 13–14  p. 2
+      18 bars, 2 jumps, 0 backward page turns
+
+      """
+  })
+}

@@ -1,6 +1,7 @@
 // How the command prints a vamp, with each run of alike legs folded into one.
 import server/scenarios { run_command }
 import ./main { listed, with_tool }
+import ./sheet
 import ./shorthand
 
 test "a vamp is listed once, but a last time round that reads on keeps its own leg" with scenarios {
@@ -129,4 +130,51 @@ test "a folded leg names no pass that's cut, and keeps every note" with scenario
     expect run_command("", input: shorthand.list(list)).stdout
       .contains(">Repeat, then cut to A (3rd, 5th, 7th)<")
   })
+}
+
+test "a chant with every other pass cut folds into one \"Repeat, then cut\"" with scenarios {
+  list = """
+    section: Chant, 4 bars, page 1
+    :| 7 times
+    cut: Chant, pass 2
+    cut: Chant, pass 4
+    cut: Chant, pass 6
+    """
+  with_tool(() => {
+    expect listed(list) == """
+          Chant            1st  4 bars  p. 1
+      (1–3) Repeat, then cut
+      Leave out: Chant (2nd)
+      Leave out: Chant (4th)
+      Leave out: Chant (6th)
+          Chant  3rd, 5th, 7th  4 bars  p. 1
+      16 bars, 3 jumps, 0 backward page turns
+
+      """
+  })
+}
+
+test "a folded leg's notes go by row in the listing, and by the sung order in the directions"
+    with scenarios {
+  list = "A; B; :| 7 times; cut: A, pass 2, through B; cut: B, pass 3, through A; "
+    + "cut: A, pass 5, through B; cut: B, pass 6, through A"
+  with_tool(() => {
+    expect listed(list) == """
+          A       1st   1 bar  p. 1
+          B       1st  2 bars  p. 2
+      (1–2) Repeat, then cut - TURN BACK to page 1
+      Leave out: A (2nd), B (2nd)
+      Leave out: A (5th), B (5th)
+          A  3rd, 6th   1 bar  p. 1
+      Leave out: B (3rd), A (4th)
+      Leave out: B (6th), A (7th)
+          B  4th, 7th  2 bars  p. 2
+      9 bars, 2 jumps, 2 backward page turns
+
+      """
+  })
+
+  texts = sheet.see(shorthand.drawn(list)).directions.words()
+  expect texts.filter_map(text => text.strip_prefix("Leave out: ")).join("; ")
+    == "A (2nd), B (2nd); B (3rd), A (4th); A (5th), B (5th); B (6th), A (7th)"
 }

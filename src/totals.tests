@@ -1,6 +1,6 @@
 // The total of bars, and the one that a list may state.
 import server/scenarios
-import ./main { listed, with_tool }
+import ./main { listed, refused_with, with_tool }
 import ./score { Count, Refusal }
 import ./shorthand { planned }
 
@@ -33,5 +33,19 @@ test "a total may have its comma" with scenarios {
       1,200 bars, 599 jumps, 0 backward page turns
 
       """
+  })
+}
+
+test "a total that counts a cut pass is refused" with scenarios {
+  list = """
+    |:
+    section: Verse, 8 bars, page 1
+    :| 3 times
+    section: Amen, 2 bars, page 1
+    cut: Verse, pass 2
+    total: 26 bars
+    """
+  with_tool(() => {
+    expect refused_with(list) == `line 6, "total: 26 bars": the sung order comes to 18 bars`
   })
 }
