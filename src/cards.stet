@@ -7,6 +7,7 @@ import ./lettering { Block, Style, gray, ink }
 import ./parts { Part, Pass }
 import ./route { Route }
 import ./score { Score, Section, Symbol }
+import ./wording
 
 pub const min_width = 164
 const padding = 16  // leaves room for a repeat's bar lines
@@ -19,7 +20,7 @@ data Visit { pass: Pass, exit: Exit }
 
 // "1st" would be misleading under the bracket of a second ending.
 fn Visit.label(self) -> Text {
-  if @pass.is_only { "once" } else { @pass.ordinal() }
+  if @pass.is_only { "once" } else { wording.ordinal(@pass.number) }
 }
 
 pub data Card {
@@ -164,7 +165,7 @@ fn Card.body(self, right: Int) -> Block {
   block.write(@section.name, :section, padding, right)
   if @is_numbered { block.write(@part.bars.label(), :body, padding, right) }
   size = @part.bars.count().with_noun("bar")
-  block.write("{size} · {@part.pages()}", :note, padding, right)
+  block.write("{size} · {wording.pages(@part)}", :note, padding, right)
   block.height += 3
   indent = @cue_indent()
   for visit in @visits {

@@ -6,6 +6,7 @@ import ./lettering { Block, Style }
 import ./notes
 import ./route { Jump, Route }
 import ./score { Score }
+import ./wording
 
 const gap = 10
 
@@ -18,10 +19,14 @@ pub fn write(song: Score, way: Route, left: Int, right: Int) -> Block {
   indent = left + badge_width + gap
   words_right = right - Style.strong.width(way.bars.with_noun("bar")) - gap
   names = song.sections.map(section => lettering.contain_direction(section.name))
-  full_names = way.parts.map(part => part.full_name(song, names[part.section]))
+  full_names = way.parts.map(part => wording.full_name(song, part, names[part.section]))
   leg_names = way.parts.map(part => {
     name = names[part.section]
-    if part.bars == song.sections[part.section].bars { name } else { part.full_name(song, name) }
+    if part.bars == song.sections[part.section].bars {
+      name
+    } else {
+      wording.full_name(song, part, name)
+    }
   })
 
   for run in runs {
@@ -39,7 +44,7 @@ pub fn write(song: Score, way: Route, left: Int, right: Int) -> Block {
       jump = way.jumps[run.first - 1]
       color = glyphs.jump_color(jump)
       page.shapes.push(glyphs.badge(run.numbers(), left + badge_width / 2, y, color))
-      signpost: Text? = if song.is_numbered { way.signpost(jump) } else { none }
+      signpost: Text? = if song.is_numbered { wording.signpost(way, jump) } else { none }
       write_jump(edit page, jump, labels, signpost, indent, words_right)
     }
 
@@ -70,7 +75,7 @@ fn badge_column_width(runs: [Run]) -> Int {
 
 fn write_jump(edit page: Block, jump: Jump, labels: Str, signpost: Text?, left: Int, right: Int) {
   link = if jump.is_cut { " to " } else { ": " }
-  page.write("{jump.reason()}{link}{labels}", :body, left, right)
+  page.write("{wording.jump_name(jump)}{link}{labels}", :body, left, right)
   if signpost is some(words) { page.write(words, :body, left, right) }
   if jump.back_to_page is some(target) {
     page.shapes.push(glyphs.warning(left - 1, page.next_line(:warning)))

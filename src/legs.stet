@@ -3,6 +3,7 @@
 import ./parts { Pass }
 import ./route { Route }
 import ./score { Score }
+import ./wording
 
 // The legs that are printed as one, with both ends. Most runs are a single leg.
 pub data Run { first: Size, last: Size }
@@ -83,7 +84,7 @@ fn are_alike(song: Score, way: Route, one: Size, other: Size) -> Bool {
   jump.from == other_jump.from
     and jump.to == other_jump.to
     and leg.size == other_leg.size
-    and jump.reason() == other_jump.reason()
+    and wording.jump_name(jump) == wording.jump_name(other_jump)
     and every row, pass in leg { is_sung_alike(song, pass, other_leg[row]) }
 }
 
@@ -100,14 +101,14 @@ pub fn Run.numbers(self) -> Text {
 // The passes of the part that each leg sings at this row, as in "2nd–7th". Cuts can leave gaps, as
 // in "2nd–4th, 6th", so the first and the last aren't enough.
 pub fn Run.passes(self, way: Route, row: Size) -> Text {
-  if @first == @last { return way.leg(@first)[row].ordinal() }
+  if @first == @last { return wording.ordinal(way.leg(@first)[row].number) }
   numbers = List.filled_by(@last - @first + 1, offset => way.leg(@first + offset)[row].number)
-  score.spell_ranges(numbers, number => parts.ordinal(number))
+  score.spell_ranges(numbers, number => wording.ordinal(number))
 }
 
 // What it sings, as in "Vamp (2nd–7th)". `names` has each part's name.
 pub fn Run.labels(self, way: Route, names: [Text]) -> List<Text> {
   leg = way.leg(@first)
-  if @first == @last { return leg.map(pass => pass.label(names)) }
+  if @first == @last { return leg.map(pass => wording.label(pass, names)) }
   List.filled_by(leg.size, row => "{names[leg[row].part]} ({@passes(way, row)})")
 }

@@ -5,12 +5,13 @@ import ./legs
 import ./notes
 import ./route { Route }
 import ./score { Score }
+import ./wording
 
 pub fn write(song: Score, way: Route) -> Text {
   proved require legs.are_in_order(way)
 
   names = song.sections.map(section => safe(section.name))
-  full_names = way.parts.map(part => part.full_name(song, names[part.section]))
+  full_names = way.parts.map(part => wording.full_name(song, part, names[part.section]))
   runs = legs.fold(song, way)
   var rows = List<List<Text>>()
   for run in runs {
@@ -20,7 +21,7 @@ pub fn write(song: Score, way: Route) -> Text {
       bars = part.bars.count().with_noun("bar")
       var cells: List<Text> = [names[pass.section], run.passes(way, row), bars]
       if song.is_numbered { cells.push(part.bars.label()) }
-      rows.push(cells + [part.pages(), cue])
+      rows.push(cells + [wording.pages(part), cue])
     }
   }
 
@@ -31,8 +32,8 @@ pub fn write(song: Score, way: Route) -> Text {
   for run in runs {
     if run.first > 0 {
       jump = way.jumps[run.first - 1]
-      text.add("({run.numbers()}) {jump.reason()}")
-      if song.is_numbered { text.add(" - {way.signpost(jump)}") }
+      text.add("({run.numbers()}) {wording.jump_name(jump)}")
+      if song.is_numbered { text.add(" - {wording.signpost(way, jump)}") }
       if jump.back_to_page is some(page) { text.add(" - TURN BACK to page {page}") }
       text.add("\n")
     }
@@ -49,7 +50,7 @@ pub fn write(song: Score, way: Route) -> Text {
   }
 
   if notes.before(way.sung.size, way, full_names) is some(note) { text.add("{note}\n") }
-  "{text}{way.summary()}\n"
+  "{text}{wording.summary(way)}\n"
 }
 
 fn safe(text: Str) -> Text { printf.replace_control_chars(text) }

@@ -6,15 +6,6 @@ import ./score { Bars, Count, Item, Score, Section }
 // A run of a section's bars that's always sung whole or cut whole. Most sections are one part.
 pub data Part { section: Size, bars: Bars, first_page: Count, last_page: Count }
 
-pub fn Part.pages(self) -> Text {
-  if @first_page == @last_page { "p. {@first_page}" } else { "pp. {@first_page}–{@last_page}" }
-}
-
-// Adds its bars to its section's name, if the list is numbered.
-pub fn Part.full_name(self, song: Score, name: Str) -> Text {
-  if song.is_numbered { "{name} {@bars.label()}" } else { name }
-}
-
 // One part's share of a pass through its section.
 pub data Pass {
   section: Size,
@@ -355,22 +346,4 @@ fn add_passes(edit all: List<Pass>, whole: SectionPass, all_parts: [Part], first
 // The cue that's shown with this pass, which has to be one of this section's.
 pub fn Pass.cue(self, section: Section) -> Text? {
   if @has_cue { section.cue(@number) } else { none }
-}
-
-// Returns "Verse (2nd)", or "Bridge" for an only pass. `names` has each part's name.
-pub fn Pass.label(self, names: [Text]) -> Text {
-  if @is_only { names[@part] } else { "{names[@part]} ({@ordinal()})" }
-}
-
-pub fn Pass.ordinal(self) -> Text { ordinal(@number) }
-
-// Returns "1st", "2nd" and so on.
-pub fn ordinal(number: Int) -> Text { "{number}{suffix(number / 10 % 10, number % 10)}" }
-
-table suffix(tens: Int, units: Int) -> Str {
-  1 | _ => "th"
-  _ | 1 => "st"
-  _ | 2 => "nd"
-  _ | 3 => "rd"
-  _ | _ => "th"
 }

@@ -1,10 +1,11 @@
 import ./shorthand
+import ./wording
 
 // Each part's bars and pages, or else the refusal.
 fn shown(directions: Str) -> Text {
   song = shorthand.parsed(directions)
   (all_parts, _) = split(song, passes.list(song)) catch refusal { return refusal.message() }
-  all_parts.map(part => "{part.bars.label()} {part.pages()}").join(", ")
+  all_parts.map(part => "{part.bars.label()} {wording.pages(part)}").join(", ")
 }
 
 test "a section is split where a sung bar is next to a cut one in some pass, and nowhere else" {
@@ -38,11 +39,4 @@ test "a section can be split at the largest bar and page" {
     "section: A, bars 1-{last}, pages {last - 1}-{last}; page {last} starts at bar {last}; cut: bar {last}"
   ) == "b. 1–{last - 1} p. {last - 1}, b. {last} p. {last}"
   expect shown("section: A, bars 1-8, pages 1-{last}; cut: bar 8").contains("page 2 starts at bar")
-}
-
-test "an ordinal has the right suffix, in the teens too" {
-  expect [1, 2, 3, 4, 11, 12, 21, 113]
-      .map(n => Pass { section: 0, part: 0, number: n }.ordinal())
-      .join(" ")
-    == "1st 2nd 3rd 4th 11th 12th 21st 113th"
 }

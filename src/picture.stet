@@ -10,6 +10,7 @@ import ./lettering { Block }
 import ./paper
 import ./route { Route }
 import ./score { Count, Score }
+import ./wording
 
 const margin = 8
 const min_width = 400        // so that the words around a narrow map have room
@@ -26,7 +27,7 @@ pub fn draw(song: Score, way: Route, max_columns: Count) -> Picture {
   var page = Block { height: margin + 6 }
   (left, right) = (map.left, width - column_gap)
   if song.title is some(title) { page.write(title, :title, left, right) }
-  page.write(way.summary(), :strong, left, right)
+  page.write(wording.summary(way), :strong, left, right)
   page.append(map.drawing)
   page.append(directions.write(song, way, left, right))
 

@@ -275,45 +275,3 @@ pub fn Route.leg_start(self, number: Size) -> Size {
 pub fn Route.leg_end(self, number: Size) -> Size {
   if number == @jumps.size { @sung.size } else { @jumps[number].step }
 }
-
-// Says where a jump in a numbered list leaves and lands. A backward turn's page is in its warning.
-pub fn Route.signpost(self, jump: Jump) -> Text {
-  (from, to) = (@parts[jump.from], @parts[jump.to])
-  page = if jump.back_to_page is none { ", page {to.first_page}" } else { "" }
-  "after bar {from.bars.last} go to bar {to.bars.first}{page}"
-}
-
-// Says why the jump is made, as in "Repeat" or "D.S. al Coda, then cut".
-pub fn Jump.reason(self) -> Text {
-  // "Repeat, then cut" would be a puzzling name for an arrow that points forward.
-  if @is_cut and @to > @from { return "Cut" }
-  mark = @mark else return "Cut"
-
-  // These are named for a place, which has to be the one where the jump lands.
-  if mark.symbol is :ending(_) | :to_coda(_) {
-    return if @is_cut { "Cut" } else { jump_name(@later_mark else mark) }
-  }
-
-  if @is_cut { "{jump_name(mark)}, then cut" } else { jump_name(mark) }
-}
-
-pub fn jump_name(mark: Item) -> Text {
-  match mark.symbol {
-    :repeat_end(_) => "Repeat"
-    :ending(numbers) => "To ending {score.number_ranges(numbers)}"
-    :go_back(back) => back.name()
-    :to_coda(number) => "To {score.numbered("Coda", number)}"
-    :fine | :section(_) | :repeat_start | :segno(_) | :coda(_) =>
-      panic("only a jump's mark is kept")
-  }
-}
-
-pub fn Route.summary(self) -> Text {
-  turns = @jumps.count(jump => jump.back_to_page is not none)
-  counts = [
-    @bars.with_noun("bar"),
-    @jumps.size.with_noun("jump"),
-    turns.with_noun("backward page turn"),
-  ]
-  counts.join(", ")
-}

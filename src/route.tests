@@ -2,11 +2,12 @@ import ./model
 import ./shorthand { planned }
 import ./songs
 import ./tangles
+import ./wording
 
 fn jumps(directions: Str) -> List<Text> {
   planned(directions).jumps.map(jump => {
     turn = if jump.back_to_page is some(page) { " !{page}" } else { "" }
-    "{jump.from}>{jump.to} {jump.reason()}{turn}"
+    "{jump.from}>{jump.to} {wording.jump_name(jump)}{turn}"
   })
 }
 
@@ -129,10 +130,10 @@ test "any four marks are refused by the mark at fault, or else make a sound rout
       if items.find_where(item => item.symbol is :coda(_)) is some(at) {
         coda = items[..at].count(item => item.symbol is :section(_))
         first = way.sung.find_where(pass => pass.section == coda)
-        expect way.jumps.any(jump => jump.step == first and jump.reason() == "To Coda")
+        expect way.jumps.any(jump => jump.step == first and wording.jump_name(jump) == "To Coda")
       }
 
-      reasons = way.jumps.map(jump => jump.reason())
+      reasons = way.jumps.map(jump => wording.jump_name(jump))
       if reasons.find("To Coda") is some(at) {
         expect reasons[..at].any(reason => reason.contains("al Coda"))
       }
@@ -185,7 +186,7 @@ test "tangled lists are refused by the mark at fault, or else keep each coda for
 
 // Goes by the jump's words, and by the marks that are printed just before the place where it lands.
 fn lands_as_named(song: Score, way: Route, jump: Jump) -> Bool {
-  name = jump.reason()
+  name = wording.jump_name(jump)
   place = name.trim_suffix(", then cut").strip_prefix("To ") else return true
   named = shorthand.parsed("{place}; A").items[0].symbol
   symbols = song.items.map(item => item.symbol)
@@ -202,9 +203,9 @@ test "in a tangled list, with or without a cut, a jump To an ending or a Coda la
     cuts = whole.sung.map(pass => "cut: {Char(u8(Int('A') + pass.section))}, pass {pass.number}")
     for cut in [""] + cuts {
       (song, way) = shorthand.song_and_route("{directions}; {cut}")
-      named += way.jumps.count(jump => jump.reason().starts_with("To "))
+      named += way.jumps.count(jump => wording.jump_name(jump).starts_with("To "))
       if way.jumps.first_where(jump => not lands_as_named(song, way, jump)) is some(jump) {
-        panic("in {directions}; {cut}, \"{jump.reason()}\" lands somewhere else")
+        panic("in {directions}; {cut}, \"{wording.jump_name(jump)}\" lands somewhere else")
       }
     }
   }

@@ -3,6 +3,7 @@ import server/scenarios
 import ./main { listed, refused_with, with_tool }
 import ./score { Count, Refusal }
 import ./shorthand { planned }
+import ./wording
 
 test "the total counts what's sung, and has to match the one that's stated" {
   expect planned("A; B; :|; C; cut: A, pass 2; total: 8 bars").bars == 8
@@ -20,7 +21,7 @@ test "the total counts what's sung, and has to match the one that's stated" {
 test "any total that's printed can be copied into the list" (number: Count) {
   bars = max(1, number / 10.pow(each(0..=18)))
   directions = "section: A, {bars} bars, page 1"
-  summary = planned(directions).summary()
+  summary = wording.summary(planned(directions))
   expect planned("{directions}; total: {summary.cut_text(", ").0}").bars == bars
 }
 
