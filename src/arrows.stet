@@ -16,7 +16,7 @@ pub fn gather(jumps: [Jump]) -> List<Arrow> {
   var by_way = Map<(Size, Size, Bool), Arrow>()
   for index, jump in jumps {
     edit arrow =
-      by_way.get_or_insert((jump.from, jump.to, jump.is_cut), Arrow { jump, numbers: [] })
+      by_way.get_or_insert((jump.from, jump.to, jump.is_cut()), Arrow { jump, numbers: [] })
     arrow.numbers.push(index + 1)
   }
 
@@ -51,7 +51,7 @@ pub fn Arrow.draw(self, wire: Wire) -> Html {
   var line = copy wire.points
   line[line.size - 1].y -= head_length - 1
   points = line.map(point => "{point.x},{point.y}").join(" ")
-  dashes = if @jump.is_cut { "5 3" } else { "none" }
+  dashes = if @jump.is_cut() { "5 3" } else { "none" }
   var labels: List<Html> = [glyphs.badge(@label(), wire.badge.x, wire.badge.y, color)]
   if @warning() is some(words) {
     x = wire.badge.x - @reach() - @warning_width()
@@ -71,16 +71,7 @@ pub fn Arrow.draw(self, wire: Wire) -> Html {
 }
 
 test "jumps share an arrow only if they take the same way for the same kind of reason" {
-  back = Jump {
-    from: 2,
-    to: 0,
-    step: 1,
-    mark: none,
-    later_mark: none,
-    is_cut: false,
-    back_to_page: none,
-  }
-
-  jumps = [back, back, Jump { ..back, to: 1 }, back, Jump { ..back, is_cut: true }]
+  back = Jump { from: 2, to: 0, step: 1, cause: :marks([:repeat_end(none)]), back_to_page: none }
+  jumps = [back, back, Jump { ..back, to: 1 }, back, Jump { ..back, cause: :cut }]
   expect gather(jumps).map(arrow => arrow.label()) == ["1–2, 4", "3", "5"]
 }

@@ -74,7 +74,7 @@ fn badge_column_width(runs: [Run]) -> Int {
 }
 
 fn write_jump(edit page: Block, jump: Jump, labels: Str, signpost: Text?, left: Int, right: Int) {
-  link = if jump.is_cut { " to " } else { ": " }
+  link = if jump.is_cut() { " to " } else { ": " }
   page.write("{wording.jump_name(jump)}{link}{labels}", :body, left, right)
   if signpost is some(words) { page.write(words, :body, left, right) }
   if jump.back_to_page is some(target) {
@@ -84,7 +84,7 @@ fn write_jump(edit page: Block, jump: Jump, labels: Str, signpost: Text?, left: 
 }
 
 fn key(way: Route) -> Text {
-  cuts = if way.jumps.any(jump => jump.is_cut) { " A dashed arrow is a cut." } else { "" }
+  cuts = if way.jumps.any(jump => jump.is_cut()) { " A dashed arrow is a cut." } else { "" }
   "Read on from left to right, and take the arrows in number order, once for each number.{cuts}"
 }
 

@@ -51,7 +51,7 @@ fn uncut_song(directions: Str) -> songs.Song {
 
   // This goes by the marks, since one that only leads to the next section has a name but no jump.
   for step in 1..passes.size {
-    passes[step].via = way.sung[step - 1].next_mark.map(mark => wording.mark_name(mark))
+    passes[step].via = way.sung[step - 1].marks.first().map(mark => wording.mark_name(mark))
   }
 
   sections = listed.sections.map(section => songs.Printed {

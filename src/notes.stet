@@ -14,6 +14,6 @@ pub fn before(step: Size, way: Route, names: [Text]) -> Text? {
   // A mark that only leads to the next section wouldn't have sent the choir elsewhere.
   straight_on = last.part + 1
   if next.part != straight_on or first.part == straight_on { return note }
-  mark = last.next_mark else panic("before the cuts, only a mark makes a jump")
+  mark = last.marks.first() else panic("before the cuts, only a mark makes a jump")
   "Ignore {wording.mark_name(mark)} after {wording.label(last, names)}. {note}"
 }

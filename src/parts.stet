@@ -1,7 +1,7 @@
 // Splits each section wherever a sung bar is next to a cut one. The route goes by these parts, and
 // each has a card of its own.
 import ./passes { SectionPass }
-import ./score { Bars, Count, Item, Score, Section }
+import ./score { Bars, Count, Score, Section, Symbol }
 
 // A run of a section's bars that's always sung whole or cut whole. Most sections are one part.
 pub data Part { section: Size, bars: Bars, first_page: Count, last_page: Count }
@@ -11,8 +11,7 @@ pub data Pass {
   section: Size,
   part: Size,
   number: Int,
-  next_mark: Item? = none,   // the first mark that's obeyed on leaving it
-  later_mark: Item? = none,  // the last, if that one leads straight to more
+  marks: List<Symbol> = [],  // those that are obeyed on leaving it, in order
   is_only: Bool = false,     // whether its section has no other pass
   is_cut: Bool = false,
   has_cue: Bool = false,  // whether it's the first part that's sung in this pass
@@ -332,8 +331,7 @@ fn add_passes(edit all: List<Pass>, whole: SectionPass, all_parts: [Part], first
       section: whole.section,
       part,
       number: whole.number,
-      next_mark: if part + 1 == end { whole.next_mark } else { none },
-      later_mark: if part + 1 == end { whole.later_mark } else { none },
+      marks: if part + 1 == end { whole.marks } else { [] },
       is_only: whole.is_only,
       is_cut: not is_sung,
       has_cue: is_sung and is_cue_due,

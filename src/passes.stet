@@ -1,13 +1,12 @@
 // Numbers each pass through a section, and takes out the bars that the conductor has cut.
 import unicode
-import ./score { Bars, Cut, Item, Line, Place, Score, Section }
+import ./score { Bars, Cut, Item, Line, Place, Score, Section, Symbol }
 import ./walk
 
 pub data SectionPass {
   section: Size,
   number: Int,  // counted before any cut, so that verse 3 is still verse 3 when verse 2 is cut
-  next_mark: Item? = none,  // the first mark that's obeyed on leaving it
-  later_mark: Item? = none,  // the last, if that one leads straight to more
+  marks: List<Symbol> = [],  // those that are obeyed on leaving it, in order
   is_only: Bool = false,  // whether its section has no other pass
   sung: List<Bars>,  // each unbroken run of its bars that isn't cut
 }
@@ -169,8 +168,7 @@ fn number(trail: [Item], sections: [Section]) -> List<SectionPass> {
       counts.increment(section)
       all.push(SectionPass { section, number: counts[section], sung: [sections[section].bars] })
     } else if not all.is_empty() {
-      edit last = all[all.size - 1]
-      if last.next_mark is none { last.next_mark = item } else { last.later_mark = item }
+      all[all.size - 1].marks.push(item.symbol)
     }
   }
 

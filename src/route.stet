@@ -1,18 +1,24 @@
 // Turns the passes into what a singer follows: a start, numbered jumps and an end.
 import ./parts { Part, Pass }
 import ./passes
-import ./score { Count, Item, Refusal, Score }
+import ./score { Count, Refusal, Score, Symbol }
 import ./walk
 
+// Why the choir makes a jump.
+pub type Cause =
+  | marks(List<Symbol>)    // it obeys these in turn, and lands where they lead
+  | back_then_cut(Symbol)  // it goes back by this repeat or return, but lands after a cut
+  | cut                    // it obeys no mark
+
 pub data Jump {
-  from: Size,         // the part that it leaves at the end of
-  to: Size,           // the part that it lands at the start of
-  step: Size,         // where it lands in the sung order
-  mark: Item?,        // the printed mark that it starts by obeying, if any
-  later_mark: Item?,  // the last one that it obeys, before cuts, if there are several
-  is_cut: Bool,       // whether it leaves out something that's printed
+  from: Size,  // the part that it leaves at the end of
+  to: Size,    // the part that it lands at the start of
+  step: Size,  // where it lands in the sung order
+  cause: Cause,
   back_to_page: Count?,
 }
+
+pub fn Jump.is_cut(self) -> Bool { @cause is not :marks(_) }
 
 pub data Route {
   parts: List<Part>,
@@ -128,7 +134,7 @@ spec fn count_sung(all: [Pass]) -> Int { all.count(pass => not pass.is_cut) }
 // order goes back where that return falls.
 spec fn has_gone_back_for(coda: Count, so_far: [Pass], sung: [Pass]) -> Bool {
   last = so_far.last() else return false
-  if last.next_mark?.symbol is some(:go_back(back)) and back.goal is some(:coda(number)) {
+  if last.marks.first() is some(:go_back(back)) and back.goal is some(:coda(number)) {
     step = count_sung(so_far)
     return number == coda and 0 < step < sung.size and sung[step].part <= sung[step - 1].part
   }
@@ -136,8 +142,16 @@ spec fn has_gone_back_for(coda: Count, so_far: [Pass], sung: [Pass]) -> Bool {
   has_gone_back_for(coda, so_far[..so_far.size - 1], sung)
 }
 
+spec fn first_mark(cause: Cause) -> Symbol? {
+  match cause {
+    :marks(marks) => marks.first()
+    :back_then_cut(mark) => mark
+    :cut => none
+  }
+}
+
 spec fn is_after_its_return(all: [Pass], sung: [Pass], jump: Jump) -> Bool {
-  some(:to_coda(coda)) = jump.mark?.symbol else return true
+  some(:to_coda(coda)) = first_mark(jump.cause) else return true
   any at, pass in all {
     not pass.is_cut
       and count_sung(all[..at]) + 1 == jump.step
@@ -205,27 +219,38 @@ fn join_up(printed: [Part], all: [Pass]) -> (List<Pass>, List<Jump>) {
     }
 
     if not pass.is_cut { step += 1 }
-    symbol = pass.next_mark?.symbol
-    if symbol is some(:go_back(back)) and back.goal is some(:coda(number)) {
+    if pass.marks.first() is some(:go_back(back)) and back.goal is some(:coda(number)) {
       active_coda = if goes_back_at(sung, step) { number } else { none }
     }
 
     if pass.is_cut or step == sung.size { continue }
     next = sung[step]
     if next.part == pass.part + 1 { continue }
-    is_return_cut_out = symbol is some(:to_coda(coda)) and active_coda != coda
     jumps.push(Jump {
       from: pass.part,
       to: next.part,
       step,
-      mark: if is_return_cut_out { none } else { pass.next_mark },
-      later_mark: pass.later_mark,
-      is_cut: is_return_cut_out or all[at + 1].is_cut,
+      cause: cause_of(pass, all[at + 1], next, active_coda),
       back_to_page: backward_turn(printed[pass.part], printed[next.part]),
     })
   }
 
   (sung, jumps)
+}
+
+// The jump is from one sung pass to the next. Before the cuts, the choir would have gone to `due`.
+fn cause_of(from: Pass, due: Pass, to: Pass, active_coda: Count?) -> Cause {
+  match from.marks.first() {
+    // Its return was cut out, so the choir isn't looking for this To Coda.
+    some(:to_coda(coda)) if active_coda != coda => :cut
+    some(_) if not due.is_cut => :marks(from.marks)
+
+    // "Repeat, then cut" would be a puzzling name for an arrow that points forward. And "To ending"
+    // or "To Coda" would name a place that the jump doesn't land on.
+    some(mark) if mark is :repeat_end(_) | :go_back(_) and to.part <= from.part =>
+      :back_then_cut(mark)
+    else => :cut
+  }
 }
 
 fn goes_back_at(sung: [Pass], step: Size) -> Bool {

@@ -152,7 +152,7 @@ fn is_coda_too_soon(song: Score, way: Route) -> Bool {
     first = way.sung.find_where(pass => pass.section == section) else continue
     is_activated = way.jumps.any(jump => {
       jump.step <= first
-        and jump.mark?.symbol is some(:go_back(back))
+        and jump.cause is :marks([:go_back(back), ..])
         and back.goal == :coda(number)
     })
 

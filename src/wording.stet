@@ -1,24 +1,25 @@
 // What a singer calls the route's jumps, parts and passes, on the map and in the listing.
 import ./parts { Part, Pass }
 import ./route { Jump, Route }
-import ./score { Item, Score }
+import ./score { Score, Symbol }
 
 // Says why the jump is made, as in "Repeat" or "D.S. al Coda, then cut".
 pub fn jump_name(jump: Jump) -> Text {
-  // "Repeat, then cut" would be a puzzling name for an arrow that points forward.
-  if jump.is_cut and jump.to > jump.from { return "Cut" }
-  mark = jump.mark else return "Cut"
-
-  // These are named for a place, which has to be the one where the jump lands.
-  if mark.symbol is :ending(_) | :to_coda(_) {
-    return if jump.is_cut { "Cut" } else { mark_name(jump.later_mark else mark) }
+  match jump.cause {
+    :marks(marks) => mark_name(naming_mark(marks))
+    :back_then_cut(mark) => "{mark_name(mark)}, then cut"
+    :cut => "Cut"
   }
-
-  if jump.is_cut { "{mark_name(mark)}, then cut" } else { mark_name(mark) }
 }
 
-pub fn mark_name(mark: Item) -> Text {
-  match mark.symbol {
+// A jump has several marks if its first leads straight to endings, and it skips on to a later one.
+// A repeat or a return still names it then, but a jump "To" a place is named for where it lands.
+fn naming_mark(marks: [Symbol]) -> read Symbol {
+  if marks[0] is :ending(_) | :to_coda(_) { marks[marks.size - 1] } else { marks[0] }
+}
+
+pub fn mark_name(mark: Symbol) -> Text {
+  match mark {
     :repeat_end(_) => "Repeat"
     :ending(numbers) => "To ending {score.number_ranges(numbers)}"
     :go_back(back) => back.name()
