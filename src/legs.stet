@@ -1,12 +1,25 @@
-// Folds each run of alike legs into one, so that the listing and the directions say a vamp once.
-// A leg goes by the number of its jump, and leg 0 is the one from the start.
+// Splits the sung order into legs at its jumps, and folds each run of alike legs into one, so that
+// the listing and the directions say a vamp once.
 import ./parts { Pass }
 import ./route { Route }
 import ./score { Score }
 import ./wording
 
+// What's sung in a leg. Each goes by the number of its jump, and leg 0 is the one from the start.
+pub fn sung_in(way: Route, number: Size) -> [Pass] {
+  end = if number == way.jumps.size { way.sung.size } else { first_step(way, number + 1) }
+  way.sung[first_step(way, number)..end]
+}
+
+// Where a leg starts in the sung order.
+pub fn first_step(way: Route, number: Size) -> Size {
+  if number == 0 { 0 } else { way.jumps[number - 1].step }
+}
+
 // The legs that are printed as one, with both ends. Most runs are a single leg.
 pub data Run { first: Size, last: Size }
+
+pub fn Run.count(self) -> Int { @last - @first + 1 }
 
 pub fn fold(song: Score, way: Route) -> List<Run> {
   proved require are_in_order(way)
@@ -80,7 +93,7 @@ fn are_alike(song: Score, way: Route, one: Size, other: Size) -> Bool {
   claim if result { parts_of(way, one) == parts_of(way, other) }
 
   (jump, other_jump) = (way.jumps[one - 1], way.jumps[other - 1])
-  (leg, other_leg) = (way.leg(one), way.leg(other))
+  (leg, other_leg) = (sung_in(way, one), sung_in(way, other))
   jump.from == other_jump.from
     and jump.to == other_jump.to
     and leg.size == other_leg.size
@@ -91,24 +104,4 @@ fn are_alike(song: Score, way: Route, one: Size, other: Size) -> Bool {
 fn is_sung_alike(song: Score, one: Pass, other: Pass) -> Bool {
   one.part == other.part
     and one.cue(song.sections[one.section]) == other.cue(song.sections[other.section])
-}
-
-// Its jumps' numbers, as in "7" or "1–6".
-pub fn Run.numbers(self) -> Text {
-  if @first == @last { "{@first}" } else { "{@first}–{@last}" }
-}
-
-// The passes of the part that each leg sings at this row, as in "2nd–7th". Cuts can leave gaps, as
-// in "2nd–4th, 6th", so the first and the last aren't enough.
-pub fn Run.passes(self, way: Route, row: Size) -> Text {
-  if @first == @last { return wording.ordinal(way.leg(@first)[row].number) }
-  numbers = List.filled_by(@last - @first + 1, offset => way.leg(@first + offset)[row].number)
-  score.spell_ranges(numbers, number => wording.ordinal(number))
-}
-
-// What it sings, as in "Vamp (2nd–7th)". `names` has each part's name.
-pub fn Run.labels(self, way: Route, names: [Text]) -> List<Text> {
-  leg = way.leg(@first)
-  if @first == @last { return leg.map(pass => wording.label(pass, names)) }
-  List.filled_by(leg.size, row => "{names[leg[row].part]} ({@passes(way, row)})")
 }

@@ -1,8 +1,14 @@
-// How the command prints a vamp, with each run of alike legs folded into one.
+// The legs, and how the command prints a vamp, with each run of alike legs folded into one.
 import server/scenarios { run_command }
 import ./main { listed, with_tool }
 import ./sheet
 import ./shorthand
+
+test "the legs are the sung order, split at the jumps" {
+  way = shorthand.planned("A; |:; B; :|; C")
+  expect sung_in(way, 0).map(pass => pass.section) == [0, 1]
+  expect sung_in(way, 1).map(pass => pass.section) == [1, 2]
+}
 
 test "a vamp is listed once, but a last time round that reads on keeps its own leg" with scenarios {
   with_tool(() => {

@@ -288,15 +288,3 @@ fn total_bars(printed: [Part], sung: [Pass]) -> Int {
 
   total
 }
-
-// What's sung between jump `number` and the next. Leg 0 is the one from the start.
-pub fn Route.leg(self, number: Size) -> [Pass] { @sung[@leg_start(number)..@leg_end(number)] }
-
-// The step of the sung order at which a leg starts, and the one just after its last.
-pub fn Route.leg_start(self, number: Size) -> Size {
-  if number == 0 { 0 } else { @jumps[number - 1].step }
-}
-
-pub fn Route.leg_end(self, number: Size) -> Size {
-  if number == @jumps.size { @sung.size } else { @jumps[number].step }
-}

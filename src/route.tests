@@ -39,12 +39,6 @@ test "if an ending or a coda starts with endings, a jump is named for the one th
   ) == ["1>0 D.C. al Coda !1", "0>3 To ending 1", "3>2 Repeat !3", "2>4 Repeat"]
 }
 
-test "the legs are the sung order, split at the jumps" {
-  way = planned("A; |:; B; :|; C")
-  expect way.leg(0).map(pass => pass.section) == [0, 1]
-  expect way.leg(1).map(pass => pass.section) == [1, 2]
-}
-
 test "a made-up song is sung in the order that its form gives" (sketch: songs.Sketch) {
   song = songs.compose(sketch)
   way = planned(song.list())

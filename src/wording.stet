@@ -51,14 +51,41 @@ pub fn pages(part: Part) -> Text {
   if first == last { "p. {first}" } else { "pp. {first}–{last}" }
 }
 
-// Adds the part's bars to its section's name, if the list is numbered.
-pub fn full_name(song: Score, part: Part, name: Str) -> Text {
-  if song.is_numbered { "{name} {part.bars.label()}" } else { name }
+// What each part is called.
+pub type Names { by_part: List<Name> }
+
+data Name {
+  section: Text,
+  full: Text,  // with the part's bars, if the list is numbered
+  is_split: Bool,
 }
 
-// Returns "Verse (2nd)", or "Bridge" for an only pass. `names` has each part's name.
-pub fn label(pass: Pass, names: [Text]) -> Text {
-  if pass.is_only { names[pass.part] } else { "{names[pass.part]} ({ordinal(pass.number)})" }
+// `make_safe` readies a section's name for wherever it will be printed.
+pub fn Names.new(song: Score, way: Route, make_safe: fn(Str) -> Text) -> Names {
+  by_part = way.parts.map(part => {
+    section = make_safe(song.sections[part.section].name)
+    full = if song.is_numbered { "{section} {part.bars.label()}" } else { section }
+    Name { section, full, is_split: part.bars != song.sections[part.section].bars }
+  })
+
+  Names { by_part }
+}
+
+pub fn Names.section(self, pass: Pass) -> Str { @by_part[pass.part].section }
+
+// As in "Verse b. 5–20 (2nd)".
+pub fn Names.in_note(self, pass: Pass) -> Text {
+  label(@by_part[pass.part].full, pass, ordinal(pass.number))
+}
+
+// As in "Vamp (2nd–7th)". Here a name has its bars only if its section is split.
+pub fn Names.in_leg(self, pass: Pass, ordinals: Str) -> Text {
+  name = @by_part[pass.part]
+  label(if name.is_split { name.full } else { name.section }, pass, ordinals)
+}
+
+fn label(name: Str, pass: Pass, ordinals: Str) -> Text {
+  if pass.is_only { name } else { "{name} ({ordinals})" }
 }
 
 // Returns "1st", "2nd" and so on.
