@@ -154,65 +154,37 @@ fn Linker.target_of_closer(self, at: Size, times: Times) -> Size {
 
 // Links the run of endings that begins at `first`, and returns the position of the last one.
 fn Linker.add_endings(edit self, first: Size) -> Size {
-  var ending_for = Map<Times, Size>(), closers = List<Size>(), at = first
-  while @items[at].symbol is :ending(numbers) {
-    for number in numbers {
-      if ending_for.has(number) {
-        fail @items[at].line.refusal("ending {number} is given twice")
-      }
-
-      ending_for[number] = at
-    }
-
-    closer = @closer_before_next_ending(at) else break
-    closers.push(closer)
-    at = closer + 1
-  }
-
-  last_line = @items[at].line
+  run = @gather_endings(first)
+  ending_for = @endings_by_number(run)
   times = ending_for.keys().max() else panic("an ending has a number")
-  is_misnumbered = @items[at].symbol != :ending([times])
-  if closers.is_empty() or (is_misnumbered and @has_endings_after(at, ending_for.has(1))) {
-    fail last_line.refusal(
-      "each ending but the last needs its sections, then \":|\", and then the next ending"
-    )
-  }
-
-  if is_misnumbered {
-    fail last_line.refusal("the last ending needs just one number, the highest")
-  }
-
-  var endings = List<Size>()
-  for number in 1..=times {
-    endings.push(ending_for.get(number) else fail last_line.refusal("there's no ending {number}"))
-  }
-
-  if @open is some(start) and not closers.any(closer => @items[closer].symbol is :repeat_end(_)) {
-    fail @items[start].line.refusal(
-      "no \":|\" closes this repeat before the ending on line {last_line.number}"
-    )
-  }
+  @check_last_ending(run, times)
+  endings = @endings_in_turn(run, ending_for, times)
+  @check_repeat_closed(run)
 
   @links.repeat_of[first] = @links.repeats.size
-  @add_repeat(at, times, endings, closers)
-  at
+  @add_repeat(run.last().at, times, endings, run.closers)
+  run.last().at
 }
 
-// Whether the run of endings that stops at `last` goes on later, so that it only stopped for want
-// of a ":|". Another repeat's endings would have a 1 of their own.
-fn Linker.has_endings_after(self, last: Size, has_ending_1: Bool) -> Bool {
-  gap = @items[last + 1..].find_where(item => item.symbol is :ending(_)) else return false
-  var at = last + 1 + gap
+data Ending { at: Size, numbers: List<Times> }
 
-  // A "|:" just before an ending is likely a ":|" that was typed backward.
-  is_reopened = @items[last..at - 1].any(item => item.symbol is :repeat_start)
+// Endings that come one after another, and the marks that close each but the last.
+data EndingRun { endings: List<Ending> = [], closers: List<Size> = [] }
+
+fn EndingRun.last(self) -> read Ending { @endings[@endings.size - 1] }
+
+fn EndingRun.has_ending_1(self) -> Bool { @endings.any(ending => ending.numbers.has(1)) }
+
+fn Linker.gather_endings(self, first: Size) -> EndingRun {
+  var run = EndingRun {}, at = first
   while @items[at].symbol is :ending(numbers) {
-    if numbers.has(1) { return not (has_ending_1 or is_reopened) }
+    run.endings.push(Ending { at, numbers })
     closer = @closer_before_next_ending(at) else break
+    run.closers.push(closer)
     at = closer + 1
   }
 
-  true
+  run
 }
 
 // Finds the mark that goes back from this ending, if another ending comes straight after that.
@@ -222,4 +194,77 @@ fn Linker.closer_before_next_ending(self, ending: Size) -> Size? {
   next = try @items.get(closer + 1)
   if @items[closer].symbol is not :repeat_end(_) | :go_back(_) { return none }
   if next.symbol is :ending(_) { closer } else { none }
+}
+
+fn Linker.endings_by_number(self, run: EndingRun) -> Map<Times, Size> {
+  var ending_for = Map<Times, Size>()
+  for ending in run.endings {
+    for number in ending.numbers {
+      if ending_for.has(number) {
+        fail @items[ending.at].line.refusal("ending {number} is given twice")
+      }
+
+      ending_for[number] = ending.at
+    }
+  }
+
+  ending_for
+}
+
+// The run's last ending may be at fault, or only seem to be the last because its ":|" is missing.
+fn Linker.check_last_ending(self, run: EndingRun, times: Times) {
+  line = @items[run.last().at].line
+  is_alone = run.endings.size == 1
+  is_misnumbered = run.last().numbers != [times]
+  if is_alone or (is_misnumbered and @goes_on_later(run)) {
+    fail line.refusal(
+      "each ending but the last needs its sections, then \":|\", and then the next ending"
+    )
+  }
+
+  if is_misnumbered {
+    fail line.refusal("the last ending needs just one number, the highest")
+  }
+}
+
+// Whether the next endings in the score seem to be the rest of this run, and not another repeat's.
+fn Linker.goes_on_later(self, run: EndingRun) -> Bool {
+  last = run.last().at
+  gap = @items[last + 1..].find_where(item => item.symbol is :ending(_)) else return false
+  next = last + 1 + gap
+
+  // Each repeat has just one ending 1. So the next endings can't stand alone if they lack it, and
+  // can't join this run if both have it.
+  if not @gather_endings(next).has_ending_1() { return true }
+  if run.has_ending_1() { return false }
+
+  // They have the 1 that this run lacks, so they're the rest of it unless a "|:" opens a new repeat
+  // in between. One just before `next` doesn't count, since it's likely a ":|" typed backward.
+  not @items[last..next - 1].any(item => item.symbol is :repeat_start)
+}
+
+// Returns the ending for each time round.
+fn Linker.endings_in_turn(
+  self,
+  run: EndingRun,
+  ending_for: Map<Times, Size>,
+  times: Times,
+) -> List<Size> {
+  line = @items[run.last().at].line
+  var endings = List<Size>()
+  for number in 1..=times {
+    endings.push(ending_for.get(number) else fail line.refusal("there's no ending {number}"))
+  }
+
+  endings
+}
+
+// Endings that all go back by a return leave a "|:" open.
+fn Linker.check_repeat_closed(self, run: EndingRun) {
+  start = @open else return
+  if run.closers.any(closer => @items[closer].symbol is :repeat_end(_)) { return }
+  last_line = @items[run.last().at].line
+  fail @items[start].line.refusal(
+    "no \":|\" closes this repeat before the ending on line {last_line.number}"
+  )
 }
