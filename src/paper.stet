@@ -1,7 +1,10 @@
 // Works out how large to print a drawing, so that it fits one sheet of A4 or Letter.
 import ./score { Count }
 
+// A4 is the narrower paper, at 210 mm.
 const max_width_mm = 200
+
+// Letter is the shorter paper, and Chromium leaves a margin of about 10 mm at each end of its 279.
 const max_height_mm = 250
 
 // So many millimeters for so many of the drawing's units.
@@ -16,10 +19,7 @@ fn Scale.is_below(self, other: Scale) -> Bool { @mm * other.units < other.mm * @
 pub data Fit { width_mm: Int, height_mm: Int, is_hard_to_read: Bool }
 
 pub fn fit(width: Count, height: Count) -> Fit {
-  // No map runs on to a second sheet. Letter is the shorter paper, and Chromium leaves a margin of
-  // about 10 mm at each end of its 279.
-  claim result.height_mm + 2 * 10 <= 279
-
+  // No map runs on to a second sheet.
   claim 1 <= result.width_mm <= 200 and 1 <= result.height_mm <= 250
 
   // A drawing that fits has 0.24 mm to the unit. Any other just fills the sheet one way.
