@@ -1,4 +1,4 @@
-// The roadmap command. Only this module reads and writes, and the others work on plain values.
+// The roadmap command. Only this module and `saving` use files, and the rest work on plain values.
 import cli
 import io
 import system
@@ -6,6 +6,7 @@ import ./listing
 import ./picture { Picture }
 import ./reader
 import ./route
+import ./saving
 import ./score { Count, Refusal }
 
 // Draws a song's repeats, endings and jumps as a road map for singers.
@@ -35,22 +36,13 @@ fn make(list: [u8], options: Options) -> Output {
   Output { text: svg, is_hard_to_read }
 }
 
-// This goes by what the file holds, since a list that comes through a pipe has no name to compare.
-// The list that was read counts even if it has no sections.
-fn would_overwrite(list: [u8], options: Options) -> Bool {
-  out = options.out else return false
-  if io.stat(out.path())?.kind != :file { return false }
-  held = io.read(out.path())
-  held == list or reader.is_list(held)
-}
-
 fn report(exit_code: u8, message: Str) -> u8 {
   io.report(exit_code, "roadmap: {system.unquoted_line(message)}")
 }
 
 fn main() -> u8 {
   // No file is written without a look for a list first.
-  claim before io.save_or_print(_, _) { last would_overwrite(_, _) returned false }
+  claim before io.save_or_print(_, _) { last saving.would_overwrite(_, _) returned false }
   claim never uses files except [files.read, io.save_or_print]
 
   options = cli.read<Options>("roadmap") catch e { return cli.report(e) }
@@ -58,15 +50,14 @@ fn main() -> u8 {
     return report(could_not_read, "{e}")
   }
 
-  holds_list = would_overwrite(list, options) catch e { return report(could_not_write, "{e}") }
+  out = options.out?.path()
+  holds_list = saving.would_overwrite(list, out) catch e { return report(could_not_write, "{e}") }
   if holds_list {
     return cli.report(cli.invalid("roadmap", "--out would overwrite a list"))
   }
 
   output = make(list, options) catch refusal { return report(refused, refusal.message()) }
-  io.save_or_print(options.out?.path(), add => add(output.text)) catch e {
-    return report(could_not_write, "{e}")
-  }
+  io.save_or_print(out, add => add(output.text)) catch e { return report(could_not_write, "{e}") }
 
   if output.is_hard_to_read {
     Log.line("roadmap: warning: the map was shrunk to fit one sheet, and may be hard to read")

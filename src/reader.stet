@@ -28,26 +28,10 @@ pub fn read(list: Str) -> Score {
   Score { ..reader.score, cuts }
 }
 
-// Whether a file is meant as a list, even one that would be refused.
-pub fn is_list(file: [u8]) -> Bool {
-  with_plain_breaks(as_text(file)).lines().any(line => {
-    line.cut(':') is (heading, some(_)) and unicode.trim(heading).equals_no_case_ascii("section")
-  })
-}
-
-// Some editors save as UTF-16, with a byte order mark.
-fn as_text(file: [u8]) -> Text {
-  match file {
-    [0xff, 0xfe, ..] => Text.from_utf16(file.chunks(2).filter_map(pair => pair.le16(0)))
-    [0xfe, 0xff, ..] => Text.from_utf16(file.chunks(2).filter_map(pair => pair.be16(0)))
-    else => file.utf8_lossy()
-  }
-}
-
 // An editor shows each of these as the end of a line. CR LF has to come before CR.
 const other_breaks: List<Text> = ["\r\n", "\r", "\u{b}", "\u{c}", "\u{85}", "\u{2028}", "\u{2029}"]
 
-fn with_plain_breaks(list: Str) -> Text {
+pub fn with_plain_breaks(list: Str) -> Text {
   var plain: Text = list
   for other in other_breaks { plain = plain.replace(other, "\n") }
   plain
