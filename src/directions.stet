@@ -11,7 +11,7 @@ import ./wording { Names }
 const gap = 10
 
 pub fn write(song: Score, way: Route, left: Int, right: Int) -> Block {
-  proved require legs.are_in_order(way)
+  proved require legs.are_jumps_in_order(way)
 
   var page = Block {}
   names = Names(song, way, name => lettering.contain_direction(name))

@@ -41,7 +41,7 @@ pub fn repeat_bar(x: Int, inward: Int, height: Int) -> Html {
     """
 }
 
-// The short arrow that says to read on into the next section.
+// The short arrow that says to read on into the next card.
 pub fn read_on(x: Int, y: Int) -> Html {
   "<path class='read-on' d='M{x - 7} {y - 1}h7v-4l7 5-7 5v-4h-7z' fill='{gray}'/>\n"
 }

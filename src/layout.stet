@@ -1,7 +1,7 @@
-// Folds the sections into rows, and routes the arrows around them.
+// Folds the cards into rows, and routes the arrows around them.
 //
 // A channel runs above each row and below the last, and a gutter runs down each side. An arrow
-// leaves the right of its section's box by the top or the bottom, and always comes down onto the
+// leaves the right of its card's box by the top or the bottom, and always comes down onto the
 // left of its target. If those two aren't in the same channel, it changes channel in a gutter.
 // Each arrow has a lane to itself wherever it runs, and a slot to itself at each end.
 import ./lanes { Span }
@@ -17,18 +17,18 @@ const plain_room = 14  // the same, where none does
 pub data Point { x: Int, y: Int }
 pub data Rect { x: Int, y: Int, width: Int, height: Int }
 
-pub data Grid { sections: Size, columns: Size, rows: Size }
+pub data Grid { cards: Size, columns: Size, rows: Size }
 
 // Uses the fewest rows that it can, and makes them as even as it can.
-pub fn fold(sections: Size, max_columns: Int) -> Grid {
-  require sections >= 1 and max_columns >= 1
+pub fn fold(cards: Size, max_columns: Int) -> Grid {
+  require cards >= 1 and max_columns >= 1
 
-  rows = sections.ceil_div(max_columns)
-  Grid { sections, columns: sections.ceil_div(rows), rows }
+  rows = cards.ceil_div(max_columns)
+  Grid { cards, columns: cards.ceil_div(rows), rows }
 }
 
-pub fn Grid.row(self, section: Size) -> Size { section / @columns }
-pub fn Grid.column(self, section: Size) -> Size { section % @columns }
+pub fn Grid.row(self, card: Size) -> Size { card / @columns }
+pub fn Grid.column(self, card: Size) -> Size { card % @columns }
 
 // An arrow to be routed. Its badge needs room on each side of the line, next to where it leaves.
 pub data Request { from: Size, to: Size, room_left: Int, room_right: Int }
@@ -100,11 +100,11 @@ pub fn lay_out(grid: Grid, requests: [Request], box_width: Int, row_heights: [In
     y += row_heights[channel]
   }
 
-  boxes = List.filled_by(grid.sections, section => Rect {
-    x: column_xs[grid.column(section)],
-    y: row_ys[grid.row(section)],
+  boxes = List.filled_by(grid.cards, card => Rect {
+    x: column_xs[grid.column(card)],
+    y: row_ys[grid.row(card)],
     width: box_width,
-    height: row_heights[grid.row(section)],
+    height: row_heights[grid.row(card)],
   })
 
   Layout { boxes, wires: tracks.map(track => track.wire(boxes)), width, height: y }

@@ -27,20 +27,20 @@ fn is_on_edge(point: Point, box: Rect) -> Bool {
 }
 
 test "rows are as few and as even as they can be" {
-  expect fold(5, 4) == Grid { sections: 5, columns: 3, rows: 2 }
-  expect fold(8, 4) == Grid { sections: 8, columns: 4, rows: 2 }
-  expect fold(2, Int.max_value()) == Grid { sections: 2, columns: 2, rows: 1 }
+  expect fold(5, 4) == Grid { cards: 5, columns: 3, rows: 2 }
+  expect fold(8, 4) == Grid { cards: 8, columns: 4, rows: 2 }
+  expect fold(2, Int.max_value()) == Grid { cards: 2, columns: 2, rows: 1 }
 }
 
-test "no arrow runs through a section, along another arrow or over a badge" (
+test "no arrow runs through a card, along another arrow or over a badge" (
   last: Small,
   columns: Columns,
   ends: Ends,
 ) {
   grid = fold(last + 1, columns)
   requests = ends.map(((from, to)) => Request {
-    from: from % grid.sections,
-    to: to % grid.sections,
+    from: from % grid.cards,
+    to: to % grid.cards,
     room_left: 10 + 3 * to,
     room_right: 10 + from,
   })

@@ -22,7 +22,7 @@ pub data Run { first: Size, last: Size }
 pub fn Run.count(self) -> Int { @last - @first + 1 }
 
 pub fn fold(song: Score, way: Route) -> List<Run> {
-  proved require are_in_order(way)
+  proved require are_jumps_in_order(way)
 
   // Each leg is in one run, in order, and the leg from the start is alone in its own.
   claim are_first_legs(result, way.jumps.size + 1) and result[0].last == 0
@@ -63,7 +63,7 @@ spec fn are_first_legs(runs: [Run], count: Int) -> Bool {
 }
 
 // Whether each jump lands inside the sung order, and later than the one before.
-pub spec fn are_in_order(way: Route) -> Bool {
+pub spec fn are_jumps_in_order(way: Route) -> Bool {
   every at, jump in way.jumps {
     jump.step < way.sung.size and (at == 0 or way.jumps[at - 1].step < jump.step)
   }

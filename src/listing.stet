@@ -8,7 +8,7 @@ import ./score { Score }
 import ./wording { Names }
 
 pub fn write(song: Score, way: Route) -> Text {
-  proved require legs.are_in_order(way)
+  proved require legs.are_jumps_in_order(way)
 
   names = Names(song, way, name => safe(name))
 

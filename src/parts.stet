@@ -17,65 +17,65 @@ pub data Pass {
   has_cue: Bool = false,  // whether it's the first part that's sung in this pass
 }
 
-// Returns the parts in the order that they're printed, and their passes in the order of `whole`.
-pub fn split(song: Score, whole: [SectionPass]) -> (List<Part>, List<Pass>) {
+// Returns the parts in the order that they're printed, and their passes in the order given.
+pub fn split(song: Score, section_passes: [SectionPass]) -> (List<Part>, List<Pass>) {
   proved require score.are_pages_in_order(song.sections)
   proved require every section in song.sections { score.are_page_starts_sound(section) }
-  proved require every pass in whole { passes.are_runs_sound(song.sections, pass) }
+  proved require every pass in section_passes { passes.are_runs_sound(song.sections, pass) }
 
   // Splitting adds no bar, loses none and moves none, and each is still sung or cut as it was.
   claim if succeeds {
-    bars_of_parts(result.0, result.1) == bars_of_sections(song.sections, whole)
+    bars_of_parts(result.0, result.1) == bars_of_sections(song.sections, section_passes)
   }
 
-  claim if succeeds { are_in_order(song.sections, result.0) }
+  claim if succeeds { do_bars_and_pages_run_on(song.sections, result.0) }
   claim if succeeds {
     every part in result.0 {
-      has_its_pages(song.sections, part) and is_called_for(song.sections, whole, part)
+      has_its_pages(song.sections, part) and is_called_for(song.sections, section_passes, part)
     }
   }
 
-  starts = find_starts(song, whole)
-  var all_parts = List<Part>()
+  starts = find_starts(song, section_passes)
+  var parts = List<Part>()
   var firsts: List<Size> = [0]  // where each section's parts begin, and then where they all end
   for index in 0..song.sections.size {
-    invariant firsts.size == index + 1 and firsts[index] == all_parts.size
+    invariant firsts.size == index + 1 and firsts[index] == parts.size
     invariant every done in 0..index {
-      firsts[done] < firsts[done + 1] <= all_parts.size
+      firsts[done] < firsts[done + 1] <= parts.size
         and is_divided(
           song.sections[done],
           done,
           starts[done],
-          all_parts[firsts[done]..firsts[done + 1]],
+          parts[firsts[done]..firsts[done + 1]],
         )
     }
 
-    invariant are_in_order(song.sections, all_parts)
+    invariant do_bars_and_pages_run_on(song.sections, parts)
     invariant if index == 0 {
-      all_parts.is_empty()
+      parts.is_empty()
     } else {
-      all_parts.last() is some(last)
+      parts.last() is some(last)
         and last.section == index - 1
         and last.bars.last == song.sections[index - 1].bars.last
         and last.last_page == song.sections[index - 1].last_page
     }
 
-    invariant every part in all_parts {
-      has_its_pages(song.sections, part) and is_called_for(song.sections, whole, part)
+    invariant every part in parts {
+      has_its_pages(song.sections, part) and is_called_for(song.sections, section_passes, part)
     }
 
-    all_parts += divide(song, index, starts[index])
-    firsts.push(all_parts.size)
+    parts += divide(song, index, starts[index])
+    firsts.push(parts.size)
   }
 
   var all = List<Pass>()
-  for at, pass in whole {
-    invariant bars_of_parts(all_parts, all) == bars_of_sections(song.sections, whole[..at])
+  for at, pass in section_passes {
+    invariant bars_of_parts(parts, all) == bars_of_sections(song.sections, section_passes[..at])
 
-    add_passes(edit all, pass, all_parts, firsts[pass.section], firsts[pass.section + 1])
+    add_passes(edit all, pass, parts, firsts[pass.section], firsts[pass.section + 1])
   }
 
-  (all_parts, all)
+  (parts, all)
 }
 
 // One bar in the order before cuts.
@@ -90,10 +90,10 @@ spec fn bars_between(pass: SectionPass, first: Int, end: Int) -> List<Bar> {
   })
 }
 
-pub spec fn bars_of_sections(sections: [Section], whole: [SectionPass]) -> List<Bar> {
-  pass = whole.last() else return []
+pub spec fn bars_of_sections(sections: [Section], section_passes: [SectionPass]) -> List<Bar> {
+  pass = section_passes.last() else return []
   section = sections.get(pass.section) else return []
-  bars_of_sections(sections, whole[..whole.size - 1])
+  bars_of_sections(sections, section_passes[..section_passes.size - 1])
     + bars_between(pass, section.bars.first, section.bars.last + 1)
 }
 
@@ -106,15 +106,15 @@ spec fn bars_of(part: Part, pass: Pass) -> List<Bar> {
   })
 }
 
-pub spec fn bars_of_parts(all_parts: [Part], all: [Pass]) -> List<Bar> {
+pub spec fn bars_of_parts(parts: [Part], all: [Pass]) -> List<Bar> {
   pass = all.last() else return []
-  part = all_parts.get(pass.part) else return []
-  bars_of_parts(all_parts, all[..all.size - 1]) + bars_of(part, pass)
+  part = parts.get(pass.part) else return []
+  bars_of_parts(parts, all[..all.size - 1]) + bars_of(part, pass)
 }
 
 // Reading on from one part to the next skips no bar, and never turns a page backward.
-pub spec fn are_in_order(sections: [Section], all_parts: [Part]) -> Bool {
-  every at in 1..all_parts.size { follows(sections, all_parts[at - 1], all_parts[at]) }
+pub spec fn do_bars_and_pages_run_on(sections: [Section], parts: [Part]) -> Bool {
+  every at in 1..parts.size { follows(sections, parts[at - 1], parts[at]) }
 }
 
 spec fn follows(sections: [Section], before: Part, part: Part) -> Bool {
@@ -147,13 +147,14 @@ pub spec fn has_its_pages(sections: [Section], part: Part) -> Bool {
 }
 
 // A part starts its section, or else where some pass has a sung bar next to a cut one.
-pub spec fn is_called_for(sections: [Section], whole: [SectionPass], part: Part) -> Bool {
+pub spec fn is_called_for(sections: [Section], section_passes: [SectionPass], part: Part) -> Bool {
   sections.get(part.section) is some(section)
-    and (part.bars.first == section.bars.first or is_edge(whole, part.section, part.bars.first))
+    and (part.bars.first == section.bars.first
+      or is_edge(section_passes, part.section, part.bars.first))
 }
 
-spec fn is_edge(whole: [SectionPass], section: Int, bar: Int) -> Bool {
-  any pass in whole {
+spec fn is_edge(section_passes: [SectionPass], section: Int, bar: Int) -> Bool {
+  any pass in section_passes {
     pass.section == section and passes.holds(pass.sung, bar - 1) != passes.holds(pass.sung, bar)
   }
 }
@@ -173,16 +174,16 @@ spec fn is_divided(section: Section, index: Int, starts: Set<Count>, pieces: [Pa
 }
 
 // For each section, the bars that it's split just before.
-fn find_starts(song: Score, whole: [SectionPass]) -> List<Set<Count>> {
-  proved require every pass in whole { passes.are_runs_sound(song.sections, pass) }
+fn find_starts(song: Score, section_passes: [SectionPass]) -> List<Set<Count>> {
+  proved require every pass in section_passes { passes.are_runs_sound(song.sections, pass) }
   claim result.size == song.sections.size
   claim every index, section in song.sections {
     every start in result[index] {
-      section.bars.first < start <= section.bars.last and is_edge(whole, index, start)
+      section.bars.first < start <= section.bars.last and is_edge(section_passes, index, start)
     }
   }
 
-  claim every pass in whole {
+  claim every pass in section_passes {
     every run in pass.sung {
       (run.first == song.sections[pass.section].bars.first or result[pass.section].has(run.first))
         and (run.last == song.sections[pass.section].bars.last
@@ -191,7 +192,7 @@ fn find_starts(song: Score, whole: [SectionPass]) -> List<Set<Count>> {
   }
 
   var starts = List.filled(song.sections.size, Set<Count>())
-  for pass in whole {
+  for pass in section_passes {
     bars = song.sections[pass.section].bars
     for run in pass.sung {
       if bars.first < run.first { starts[pass.section].add(run.first) }
@@ -211,7 +212,7 @@ fn divide(song: Score, index: Size, starts: Set<Count>) -> List<Part> {
 
   claim if succeeds { is_divided(song.sections[index], index, starts, result) }
   claim if succeeds {
-    are_in_order(song.sections, result)
+    do_bars_and_pages_run_on(song.sections, result)
       and result[0].first_page == song.sections[index].first_page
       and result[result.size - 1].last_page == song.sections[index].last_page
   }
@@ -300,39 +301,46 @@ fn page_of(section: Section, bar: Int) -> Count {
   found
 }
 
-// Adds a pass for each of the section's parts, which are `all_parts[first..end]`.
-fn add_passes(edit all: List<Pass>, whole: SectionPass, all_parts: [Part], first: Size, end: Size) {
-  proved require first < end <= all_parts.size
+// Adds a pass for each of the section's parts, which are `parts[first..end]`.
+fn add_passes(
+  edit all: List<Pass>,
+  section_pass: SectionPass,
+  parts: [Part],
+  first: Size,
+  end: Size,
+) {
+  proved require first < end <= parts.size
   proved require every at in first..end {
-    all_parts[at].section == whole.section
-      and (at == first or all_parts[at].bars.first == all_parts[at - 1].bars.last + 1)
-      and every bar in all_parts[at].bars.first..=all_parts[at].bars.last {
-        passes.holds(whole.sung, bar) == passes.holds(whole.sung, all_parts[at].bars.first)
+    parts[at].section == section_pass.section
+      and (at == first or parts[at].bars.first == parts[at - 1].bars.last + 1)
+      and every bar in parts[at].bars.first..=parts[at].bars.last {
+        passes.holds(section_pass.sung, bar)
+          == passes.holds(section_pass.sung, parts[at].bars.first)
       }
   }
 
-  claim bars_of_parts(all_parts, all)
-    == bars_of_parts(all_parts, old all)
-      + bars_between(whole, all_parts[first].bars.first, all_parts[end - 1].bars.last + 1)
+  claim bars_of_parts(parts, all)
+    == bars_of_parts(parts, old all)
+      + bars_between(section_pass, parts[first].bars.first, parts[end - 1].bars.last + 1)
 
   var is_cue_due = true
   for part in first..end {
-    invariant part == first or all_parts[first].bars.first <= all_parts[part - 1].bars.last
-    invariant bars_of_parts(all_parts, all)
-      == bars_of_parts(all_parts, old all)
+    invariant part == first or parts[first].bars.first <= parts[part - 1].bars.last
+    invariant bars_of_parts(parts, all)
+      == bars_of_parts(parts, old all)
         + if part == first {
           []
         } else {
-          bars_between(whole, all_parts[first].bars.first, all_parts[part - 1].bars.last + 1)
+          bars_between(section_pass, parts[first].bars.first, parts[part - 1].bars.last + 1)
         }
 
-    is_sung = whole.sung.any(run => run.has(all_parts[part].bars.first))
+    is_sung = section_pass.sung.any(run => run.has(parts[part].bars.first))
     all.push(Pass {
-      section: whole.section,
+      section: section_pass.section,
       part,
-      number: whole.number,
-      marks: if part + 1 == end { whole.marks } else { [] },
-      is_only: whole.is_only,
+      number: section_pass.number,
+      marks: if part + 1 == end { section_pass.marks } else { [] },
+      is_only: section_pass.is_only,
       is_cut: not is_sung,
       has_cue: is_sung and is_cue_due,
     })

@@ -4,8 +4,8 @@ import ./wording
 // Each part's bars and pages, or else the refusal.
 fn shown(directions: Str) -> Text {
   song = shorthand.parsed(directions)
-  (all_parts, _) = split(song, passes.list(song)) catch refusal { return refusal.message() }
-  all_parts.map(part => "{part.bars.label()} {wording.pages(part)}").join(", ")
+  (parts, _) = split(song, passes.list(song)) catch refusal { return refusal.message() }
+  parts.map(part => "{part.bars.label()} {wording.pages(part)}").join(", ")
 }
 
 test "a section is split where a sung bar is next to a cut one in some pass, and nowhere else" {

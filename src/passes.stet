@@ -278,12 +278,12 @@ fn covered_by(cut: Cut, song: Score, all: [SectionPass], counts: [Int]) -> List<
     else fail cut.line.refusal("it ends before it starts")
   List.filled_by(last - first + 1, offset => {
     index: Size = first + offset
-    whole = song.sections[all[index].section].bars
+    section_bars = song.sections[all[index].section].bars
     (
       index,
       Bars {
-        first: if index == first { from.first } else { whole.first },
-        last: if index == last { to.last } else { whole.last },
+        first: if index == first { from.first } else { section_bars.first },
+        last: if index == last { to.last } else { section_bars.last },
       },
     )
   })

@@ -19,7 +19,7 @@ const roomy_row_width = 720  // what the cards in a row may spread out to, to ke
 pub data Picture { svg: Text, is_hard_to_read: Bool }
 
 pub fn draw(song: Score, way: Route, max_columns: Count) -> Picture {
-  proved require legs.are_in_order(way)
+  proved require legs.are_jumps_in_order(way)
 
   map = draw_map(cards.deal(song, way), arrows.gather(way.jumps), max_columns)
   width = max(map.width, map.left + min_width)
@@ -75,9 +75,9 @@ fn draw_map(deck: [Card], jump_arrows: [Arrow], max_columns: Count) -> DrawnMap 
 }
 
 // At the end of a row, the music goes on at the start of the next, as it does in the score.
-fn draw_read_on(grid: Grid, plan: Layout, section: Size) -> List<Html> {
-  (box, next) = (plan.boxes[section], plan.boxes[section + 1])
+fn draw_read_on(grid: Grid, plan: Layout, card: Size) -> List<Html> {
+  (box, next) = (plan.boxes[card], plan.boxes[card + 1])
   leaving = glyphs.read_on(box.x + box.width + column_gap / 2, box.y + box.height / 2)
-  if grid.row(section) == grid.row(section + 1) { return [leaving] }
+  if grid.row(card) == grid.row(card + 1) { return [leaving] }
   [leaving, glyphs.read_on(next.x - column_gap / 2, next.y + next.height / 2)]
 }

@@ -33,7 +33,7 @@ pub data Row {
 pub data Note { row: Size, words: Text }
 
 pub fn list(song: Score, way: Route, names: Names) -> List<PrintedLeg> {
-  proved require legs.are_in_order(way)
+  proved require legs.are_jumps_in_order(way)
 
   legs.fold(song, way).map(run => PrintedLeg {
     heading: heading_of(run, song, way),

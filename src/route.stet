@@ -44,8 +44,8 @@ pub fn plan(song: Score) -> Route {
   // The passes are the trail's sections, so until the cuts are made, no coda precedes its return.
   claim if succeeds {
     walk.follow(song.items) returns trail
-      and passes.list(song) returns whole
-      and passes.are_passes_of(trail, whole)
+      and passes.list(song) returns section_passes
+      and passes.are_passes_of(trail, section_passes)
       and walk.do_codas_wait(song.items, trail)
   }
 
@@ -58,16 +58,16 @@ pub fn plan(song: Score) -> Route {
 
   // Bar by bar, the passes are those of the whole sections, and just the conductor's bars are cut.
   claim if succeeds {
-    passes.list(song) returns whole
-      and passes.are_numbered(whole)
-      and passes.are_cuts_right(song, whole)
+    passes.list(song) returns section_passes
+      and passes.are_numbered(section_passes)
+      and passes.are_cuts_right(song, section_passes)
       and parts.bars_of_parts(result.parts, result.passes)
-        == parts.bars_of_sections(song.sections, whole)
-      and every part in result.parts { parts.is_called_for(song.sections, whole, part) }
+        == parts.bars_of_sections(song.sections, section_passes)
+      and every part in result.parts { parts.is_called_for(song.sections, section_passes, part) }
   }
 
   claim if succeeds {
-    parts.are_in_order(song.sections, result.parts)
+    parts.do_bars_and_pages_run_on(song.sections, result.parts)
       and every part in result.parts { parts.has_its_pages(song.sections, part) }
   }
 
@@ -92,14 +92,14 @@ pub fn plan(song: Score) -> Route {
     }
   }
 
-  (printed, all) = parts.split(song, passes.list(song))
-  (sung, jumps) = join_up(printed, all)
-  bars = total_bars(printed, sung)
+  (parts, all) = parts.split(song, passes.list(song))
+  (sung, jumps) = join_up(parts, all)
+  bars = total_bars(parts, sung)
   if song.total is some(stated) and stated.bars != bars {
     fail stated.line.refusal("the sung order comes to {bars.with_noun("bar")}")
   }
 
-  Route { parts: printed, passes: all, sung, left_out: runs_left_out(all), jumps, bars }
+  Route { parts, passes: all, sung, left_out: runs_left_out(all), jumps, bars }
 }
 
 // The parts that a singer goes through, who reads on from `start` to the tail of each jump in
@@ -166,37 +166,37 @@ spec fn put_back(runs: [List<Pass>], sung: [Pass]) -> List<Pass> {
   put_back(runs[..runs.size - 1], sung[..sung.size - 1]) + [last] + run
 }
 
-spec fn bars_in(printed: [Part], sung: [Pass]) -> Int {
-  sung.sum(pass => if pass.part < printed.size {
-    printed[pass.part].bars.last - printed[pass.part].bars.first + 1
+spec fn bars_in(parts: [Part], sung: [Pass]) -> Int {
+  sung.sum(pass => if pass.part < parts.size {
+    parts[pass.part].bars.last - parts[pass.part].bars.first + 1
   } else {
     0
   })
 }
 
-spec fn is_warning_right(printed: [Part], jump: Jump) -> Bool {
-  if jump.from >= printed.size or jump.to >= printed.size { return false }
-  page = printed[jump.to].first_page
-  if page < printed[jump.from].last_page {
+spec fn is_warning_right(parts: [Part], jump: Jump) -> Bool {
+  if jump.from >= parts.size or jump.to >= parts.size { return false }
+  page = parts[jump.to].first_page
+  if page < parts[jump.from].last_page {
     jump.back_to_page == page
   } else {
     jump.back_to_page is none
   }
 }
 
-spec fn turns_back(printed: [Part], from: Pass, to: Pass) -> Bool {
-  from.part < printed.size
-    and to.part < printed.size
-    and printed[to.part].first_page < printed[from.part].last_page
+spec fn turns_back(parts: [Part], from: Pass, to: Pass) -> Bool {
+  from.part < parts.size
+    and to.part < parts.size
+    and parts[to.part].first_page < parts[from.part].last_page
 }
 
 // Drops the passes that are cut, and adds a jump wherever the choir doesn't just read on.
-fn join_up(printed: [Part], all: [Pass]) -> (List<Pass>, List<Jump>) {
+fn join_up(parts: [Part], all: [Pass]) -> (List<Pass>, List<Jump>) {
   claim result.0 == all.filter(pass => not pass.is_cut) and leads_through(result.1, result.0)
   claim every at in 1..result.1.size { result.1[at - 1].step < result.1[at].step }
   claim every jump in result.1 {
     is_at_its_step(result.0, jump)
-      and is_warning_right(printed, jump)
+      and is_warning_right(parts, jump)
       and is_after_its_return(all, result.0, jump)
   }
 
@@ -231,7 +231,7 @@ fn join_up(printed: [Part], all: [Pass]) -> (List<Pass>, List<Jump>) {
       to: next.part,
       step,
       cause: cause_of(pass, all[at + 1], next, active_coda),
-      back_to_page: backward_turn(printed[pass.part], printed[next.part]),
+      back_to_page: backward_turn(parts[pass.part], parts[next.part]),
     })
   }
 
@@ -277,12 +277,12 @@ fn backward_turn(from: Part, to: Part) -> Count? {
   if to.first_page < from.last_page { to.first_page } else { none }
 }
 
-fn total_bars(printed: [Part], sung: [Pass]) -> Int {
-  claim if succeeds { result == bars_in(printed, sung) }
+fn total_bars(parts: [Part], sung: [Pass]) -> Int {
+  claim if succeeds { result == bars_in(parts, sung) }
 
   var total = 0
   for pass in sung {
-    total = total.checked_add(printed[pass.part].bars.count())
+    total = total.checked_add(parts[pass.part].bars.count())
       else fail Refusal { line: none, reason: "the song has too many bars to count" }
   }
 

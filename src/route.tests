@@ -193,8 +193,8 @@ test "in a tangled list, with or without a cut, a jump To an ending or a Coda la
   var named = 0
   for seed in 0..60_000 {
     directions = tangles.make(seed)
-    whole = planned(directions) catch _ { continue }
-    cuts = whole.sung.map(pass => "cut: {Char(u8(Int('A') + pass.section))}, pass {pass.number}")
+    uncut = planned(directions) catch _ { continue }
+    cuts = uncut.sung.map(pass => "cut: {Char(u8(Int('A') + pass.section))}, pass {pass.number}")
     for cut in [""] + cuts {
       (song, way) = shorthand.song_and_route("{directions}; {cut}")
       named += way.jumps.count(jump => wording.jump_name(jump).starts_with("To "))
