@@ -176,6 +176,9 @@ fn EndingRun.last(self) -> read Ending { @endings[@endings.size - 1] }
 fn EndingRun.has_ending_1(self) -> Bool { @endings.any(ending => ending.numbers.has(1)) }
 
 fn Linker.gather_endings(self, first: Size) -> EndingRun {
+  // `link` goes on from the last of these, so it never goes backward.
+  claim every ending in result.endings { ending.at >= first }
+
   var run = EndingRun {}, at = first
   while @items[at].symbol is :ending(numbers) {
     run.endings.push(Ending { at, numbers })
