@@ -1,7 +1,7 @@
 // The command's options, its input and output, and the examples. The tests of other subjects run
 // the command by the helpers at the top.
 import server/scenarios { CommandResult, read_file, run_command, write_file }
-import ./samples { evening, harbour_lights, hymn, morning_song }
+import ./samples { evening, harbour_lights, hymn, lullaby, morning_song }
 import ./shorthand
 
 // Runs the scene on a simulated machine that has the real command, and a list in the file "song".
@@ -60,6 +60,22 @@ test "a missing list, a list that isn't UTF-8 and a failed save each have their 
     write_file("latin", [0xe9])
     expect run_command("latin")
       == CommandResult { exit_code: 1, stderr: "roadmap: the list isn't saved as UTF-8 text\n" }
+  })
+}
+
+test "the first example in README.md runs as shown" with scenarios {
+  with_tool(() => {
+    write_file("lullaby", lullaby)
+    expect run_command("lullaby --text").stdout == """
+      Lullaby
+          Verse  1st  8 bars  pp. 1–2  The day is done
+      (1) Repeat - TURN BACK to page 1
+          Verse  2nd  8 bars  pp. 1–2  The stars come out
+          Amen   1st  2 bars  p. 3
+      18 bars, 1 jump, 1 backward page turn
+
+      """
+    expect run_command("lullaby -o lullaby.svg") == CommandResult {}
   })
 }
 

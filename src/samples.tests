@@ -10,6 +10,7 @@ pub const evening = """
 
 pub const harbour_lights: [u8] = embed "../examples/harbour-lights.txt"
 pub const hymn: [u8] = embed "../examples/hymn.txt"
+pub const lullaby: [u8] = embed "../examples/lullaby.txt"
 pub const morning_song: [u8] = embed "../examples/morning-song.txt"
 
 // Unicode's mandatory line breaks. They aren't taken from the reader, since they check it.
